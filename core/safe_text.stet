@@ -1,0 +1,44 @@
+// Text that a terminal can only display, and never obey.
+
+// Its field is private, so `SafeText.of` is the only way for text to reach the output.
+pub type SafeText { pub readonly text: Text }
+  claim every c in @text.chars { not is_control(c) }
+
+// The characters that a terminal may act on: C0, DEL and C1, the line and paragraph separators, and
+// the marks that reorder text.
+pub spec fn is_control(c: Char) -> Bool {
+  Int(c) is 0..=0x1f | 0x7f..=0x9f | 0x61c | 0x200e | 0x200f | 0x2028..=0x202e | 0x2066..=0x2069
+}
+
+// Spells out each control character in ASCII, as in `\n` or `\x1b`. With `ascii_only`, it does the
+// same for everything outside ASCII, since a terminal that doesn't know UTF-8 would take some of
+// those bytes for C1 controls.
+pub fn SafeText.of(text: Str, ascii_only: Bool) -> SafeText {
+  spec is_clean = every c in text.chars { not needs_escape(c, ascii_only) }
+  claim if is_clean { result.text == text }
+
+  var shown = ""
+  for c in text.chars {
+    invariant if is_clean { shown + _rest == text }
+
+    if needs_escape(c, ascii_only) { shown.add(escape(c)) } else { shown.push_char(c) }
+  }
+
+  SafeText { text: shown }
+}
+
+fn needs_escape(c: Char, ascii_only: Bool) -> Bool {
+  c.is_unsafe_to_print() or (ascii_only and Int(c) > 0x7f)
+}
+
+fn escape(c: Char) -> Text {
+  claim every byte in result.bytes { ' ' <= byte <= '~' }
+
+  match c {
+    '\t' => `\t`
+    '\n' => `\n`
+    '\r' => `\r`
+    _ if Int(c) <= 0x7f => "\\x{Int(c).hex(2)}"
+    else => "\\u\{{Int(c).hex(4)}}"
+  }
+}
