@@ -1,0 +1,102 @@
+// What a terminal can show, and which of its colors comes nearest to one that it can't.
+import colors { ColorSupport }
+import ./shade { Rgb, Shade }
+
+// `:default` is the terminal's own color for text or for the background. The first 16 colors of the
+// palette are the named ones, such as red, and the rest are xterm's color cube and its grays.
+pub type Color = default | palette(u8) | rgb(Rgb)
+
+pub type Layer = foreground | background
+
+pub table ColorDepth | palette_size: Int {
+  no_color           | 0
+  ansi8              | 8
+  ansi16             | 16
+  ansi256            | 256
+  true_color         | 256
+}
+
+// A terminal has only the abilities that are named, so `Terminal {}` describes a file or a pipe.
+pub data Terminal {
+  colors: ColorDepth = :no_color,
+  bold: Bool = false,
+  dim: Bool = false,
+  italic: Bool = false,
+  underline: Bool = false,
+  strikethrough: Bool = false,
+  // Whether it knows OSC 8 hyperlinks.
+  links: Bool = false,
+  // Whether text outside ASCII has to be spelled out.
+  ascii_only: Bool = false,
+  // How its default colors and its named ones appear. These decide which color is nearest, and
+  // which are alike.
+  foreground: Rgb = 0xe5e5e5,
+  background: Rgb = 0x000000,
+  named_colors: [Rgb; 16] = xterm_colors,
+}
+
+const xterm_colors: [Rgb; 16] = [
+  0x000000, 0xcd0000, 0x00cd00, 0xcdcd00, 0x0000ee, 0xcd00cd, 0x00cdcd, 0xe5e5e5,
+  0x7f7f7f, 0xff0000, 0x00ff00, 0xffff00, 0x5c5cff, 0xff00ff, 0x00ffff, 0xffffff,
+]
+
+const cube_levels: [u32; 6] = [0, 95, 135, 175, 215, 255]
+
+// Describes a terminal from what std's `terminal.palette` found out. That says nothing of links or
+// of the rarer kinds of emphasis, so only bold and underline are assumed.
+pub fn Terminal.of(support: ColorSupport) -> Terminal {
+  depth: ColorDepth = match support {
+    :plain => return Terminal {}
+    :no_color => :no_color
+    :ansi16 => :ansi16
+    :ansi256 => :ansi256
+    :true_color => :true_color
+  }
+
+  Terminal { colors: depth, bold: true, underline: true }
+}
+
+internal fn Terminal.has_color(self, color: Color) -> Bool {
+  match color {
+    :default => true
+    :palette(index) => index < @colors.palette_size
+    :rgb(_) => @colors == :true_color
+  }
+}
+
+internal fn Terminal.shade(self, color: Color, layer: Layer) -> Shade {
+  Shade.of(match color {
+    :default => if layer == :foreground { @foreground } else { @background }
+    :palette(index) => @palette_rgb(index)
+    :rgb(rgb) => rgb
+  })
+}
+
+fn Terminal.palette_rgb(self, index: u8) -> Rgb {
+  if index < 16 { return @named_colors[index] }
+  if index >= 232 { return (8 + 10 * u32(index - 232)) * 0x010101 }
+
+  cell = index - 16
+  cube_levels[cell / 36] * 0x10000 + cube_levels[cell / 6 % 6] * 0x100 + cube_levels[cell % 6]
+}
+
+// The colors that could stand in for `wanted`, best first. That's `wanted` itself if the terminal
+// has it, and the list is empty only if the terminal has no colors.
+internal fn Terminal.nearest_colors(self, wanted: Color, layer: Layer) -> List<Color> {
+  claim every color in result { @has_color(color) }
+  claim if @has_color(wanted) { result.first() == wanted }
+
+  // Users often redefine the named colors, so those are only substitutes where there are no others.
+  first = if @colors.palette_size > 16 { 16 } else { 0 }
+  var palette = List<Color>()
+  for index in first..@colors.palette_size { palette.push(:palette(u8(index))) }
+
+  target = @shade(wanted, layer)
+  palette.sort_by(color => {
+    shade = @shade(color, layer)
+    (shade.differs_in_kind(target), shade.squared_distance(target))
+  })
+
+  if @has_color(wanted) { palette.insert(0, wanted) }
+  palette
+}

@@ -1,0 +1,63 @@
+// Colors as a reader perceives them.
+import colors
+
+// A color written as 0xRRGGBB.
+pub type Rgb = u32 where it <= 0xffffff
+
+// A point in Oklab, a space where equal distances look about equally different. The unit is a
+// thousandth of the distance from black to white.
+pub data Shade { lightness: Coordinate, a: Coordinate, b: Coordinate }
+
+type Coordinate = Int where -1000 <= it <= 1000
+
+// Strokes of text are thin, so colors have to be much further apart than for two large patches.
+const min_difference = 70
+const min_contrast = 150
+
+const min_colorful_chroma = 70
+const max_gray_chroma = 20
+
+pub fn Shade.of(rgb: Rgb) -> Shade {
+  (lightness, a, b) = colors.rgb(u8(rgb >> 16), u8.wrap(rgb >> 8), u8.wrap(rgb)).to_oklab()
+  Shade { lightness: coordinate(on_screen(lightness)), a: coordinate(a), b: coordinate(b) }
+}
+
+// Oklab puts #080808 an eighth of the way from black to white, but on a screen the two look alike.
+// This is the correction that Oklab's author gives for that, which is known as the toe.
+fn on_screen(lightness: F64) -> F64 {
+  k1 = 0.206
+  k2 = 0.03
+  scaled = lightness * (1.0 + k1) / (1.0 + k2)
+  (scaled - k1 + ((scaled - k1).powi(2) + 4.0 * k2 * scaled).sqrt()) / 2.0
+}
+
+fn coordinate(value: F64) -> Coordinate {
+  (value * 1000.0).round().to_int(-1000, 1000) else panic("sRGB lies within Oklab's unit cube")
+}
+
+pub fn Shade.squared_distance(self, other: Shade) -> Int {
+  square(@lightness - other.lightness) + square(@a - other.a) + square(@b - other.b)
+}
+
+// Whether a reader can tell text in one of the two from text in the other.
+pub fn Shade.differs_from(self, other: Shade) -> Bool {
+  claim result == (other.squared_distance(self) >= square(min_difference))
+  claim if self == other { not result }
+
+  @squared_distance(other) >= square(min_difference)
+}
+
+pub fn Shade.is_legible_on(self, background: Shade) -> Bool {
+  @squared_distance(background) >= square(min_contrast)
+}
+
+// Whether one is clearly a color and the other is a gray. By distance alone, a muted green is
+// nearer to gray than to the vivid green of a small palette, but gray doesn't mean what green does.
+pub fn Shade.differs_in_kind(self, other: Shade) -> Bool {
+  (@is_colorful() and other.is_gray()) or (@is_gray() and other.is_colorful())
+}
+
+fn Shade.is_colorful(self) -> Bool { square(@a) + square(@b) >= square(min_colorful_chroma) }
+fn Shade.is_gray(self) -> Bool { square(@a) + square(@b) <= square(max_gray_chroma) }
+
+fn square(n: Int) -> Int { n * n }

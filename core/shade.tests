@@ -1,0 +1,21 @@
+fn differ(a: Rgb, b: Rgb) -> Bool { Shade.of(a).differs_from(Shade.of(b)) }
+
+test differ {
+  0xff0000, 0xff0000 => false
+  0xff0000, 0xfe0000 => false
+  0x000000, 0x080808 => false
+  0xff0000, 0xff8700 => true
+  0x00cd00, 0x00cdcd => true
+  0x808080, 0xc0c0c0 => true
+}
+
+test "black and white are a thousand apart" {
+  expect Shade.of(0x000000) == Shade { lightness: 0, a: 0, b: 0 }
+  expect Shade.of(0xffffff) == Shade { lightness: 1000, a: 0, b: 0 }
+}
+
+test "every color has a shade, and can be read on black or on white" (rgb: Rgb) {
+  shade = Shade.of(rgb)
+  expect shade.is_legible_on(Shade.of(0x000000)) or shade.is_legible_on(Shade.of(0xffffff))
+  expect not shade.is_legible_on(shade)
+}
