@@ -33,6 +33,8 @@ pub data Terminal {
   foreground: Rgb = 0xe5e5e5,
   background: Rgb = 0x000000,
   named_colors: [Rgb; 16] = xterm_colors,
+  // Whether bold text in one of the first 8 colors may be drawn in its bright version.
+  bold_brightens: Bool = true,
 }
 
 const xterm_colors: [Rgb; 16] = [
@@ -70,6 +72,22 @@ internal fn Terminal.shade(self, color: Color, layer: Layer) -> Shade {
     :palette(index) => @palette_rgb(index)
     :rgb(rgb) => rgb
   })
+}
+
+internal fn Terminal.bold_shade(self, color: Color) -> Shade {
+  match color {
+    :palette(index) if @bold_brightens and index < 8 => Shade.of(@named_colors[index + 8])
+    else => @shade(color, :foreground)
+  }
+}
+
+// Whether text in these colors can be read, bold or not. The terminal's defaults are trusted.
+internal fn Terminal.is_legible(self, foreground: Color, background: Color) -> Bool {
+  if foreground == :default and background == :default { return true }
+
+  behind = @shade(background, :background)
+  @shade(foreground, :foreground).is_legible_on(behind)
+    and @bold_shade(foreground).is_legible_on(behind)
 }
 
 fn Terminal.palette_rgb(self, index: u8) -> Rgb {

@@ -1,0 +1,79 @@
+// Styles, and how one nests inside another.
+import ./abilities { Color, Terminal }
+
+// Terminals disagree about text that's both bold and dim, so it can only be one of them.
+pub type Weight = normal | bold | dim
+
+// What a role asks for. Whatever is left out is inherited from the text around it.
+pub data Style {
+  foreground: Color? = none,
+  background: Color? = none,
+  weight: Weight? = none,
+  italic: Bool? = none,
+  underline: Bool? = none,
+  strikethrough: Bool? = none,
+}
+
+// How a piece of text is drawn. `Look {}` is the terminal's default.
+pub data Look {
+  foreground: Color = :default,
+  background: Color = :default,
+  weight: Weight = :normal,
+  italic: Bool = false,
+  underline: Bool = false,
+  strikethrough: Bool = false,
+}
+
+internal fn Look.is_supported(self, terminal: Terminal) -> Bool {
+  terminal.has_color(@foreground)
+    and terminal.has_color(@background)
+    and (@weight != :bold or terminal.bold)
+    and (@weight != :dim or terminal.dim)
+    and (not @italic or terminal.italic)
+    and (not @underline or terminal.underline)
+    and (not @strikethrough or terminal.strikethrough)
+}
+
+internal fn Look.is_legible(self, terminal: Terminal) -> Bool {
+  terminal.is_legible(@foreground, @background)
+}
+
+// Whether the look has all that the style asks for.
+internal spec fn Look.follows(self, style: Style) -> Bool {
+  (style.foreground is none or style.foreground == @foreground)
+    and (style.background is none or style.background == @background)
+    and (style.weight is none or style.weight == @weight)
+    and (style.italic is none or style.italic == @italic)
+    and (style.underline is none or style.underline == @underline)
+    and (style.strikethrough is none or style.strikethrough == @strikethrough)
+}
+
+// The style's look when there's no other around it.
+internal fn Style.alone(self) -> Look { @over(Look {}) }
+
+// The style's look when it's nested in `outer`. If inheriting a color would hide the text, as with
+// red text on an outer role's red background, it keeps the colors that it has alone.
+internal fn Style.inside(self, outer: Look, terminal: Terminal) -> Look {
+  claim result.follows(self)
+  claim if @alone().is_legible(terminal) { result.is_legible(terminal) }
+  claim if @alone().is_supported(terminal) and outer.is_supported(terminal) {
+    result.is_supported(terminal)
+  }
+
+  look = @over(outer)
+  own = @alone()
+  inherits_color = look.foreground != own.foreground or look.background != own.background
+  if not inherits_color or look.is_legible(terminal) { return look }
+  Look { ..look, foreground: own.foreground, background: own.background }
+}
+
+fn Style.over(self, outer: Look) -> Look {
+  Look {
+    foreground: @foreground else outer.foreground,
+    background: @background else outer.background,
+    weight: @weight else outer.weight,
+    italic: @italic else outer.italic,
+    underline: @underline else outer.underline,
+    strikethrough: @strikethrough else outer.strikethrough,
+  }
+}

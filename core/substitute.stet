@@ -1,0 +1,69 @@
+// Finds the nearest style that a terminal supports.
+import ./abilities { Color, Terminal }
+import ./style { Style, Weight }
+
+// Whether the terminal can show the style, and a reader can read it.
+pub fn is_usable(style: Style, terminal: Terminal) -> Bool {
+  style.alone().is_supported(terminal) and style.alone().is_legible(terminal)
+}
+
+pub fn nearest_style(wanted: Style, terminal: Terminal) -> Style {
+  claim is_usable(result, terminal)
+  claim if is_usable(wanted, terminal) { result == wanted }
+
+  (foreground, background) = nearest_pair(wanted, terminal)
+  Style { ..nearest_emphasis(wanted, terminal), foreground, background }
+}
+
+// The background gets its nearest color, and the text the nearest that can be read on that. Both
+// are left out if there's no such pair.
+fn nearest_pair(wanted: Style, terminal: Terminal) -> (Color?, Color?) {
+  behind =
+    terminal.nearest_colors(wanted.background else :default, :background).first() else :default
+  foreground = legible_colors(wanted.foreground else :default, behind, terminal).first()
+    else return (none, none)
+
+  (unless_inherited(foreground, wanted.foreground), unless_inherited(behind, wanted.background))
+}
+
+fn legible_colors(wanted: Color, background: Color, terminal: Terminal) -> List<Color> {
+  terminal.nearest_colors(wanted, :foreground)
+    .filter(color => terminal.is_legible(color, background))
+}
+
+fn unless_inherited(color: Color, wanted: Color?) -> Color? {
+  if wanted is none and color == :default { none } else { color }
+}
+
+// Underline stands in for bold or italic, bold for underline or italic, and dim for strikethrough.
+fn nearest_emphasis(wanted: Style, terminal: Terminal) -> Style {
+  var style = wanted, lacks_stress = false
+  if wanted.weight == :bold and not terminal.bold {
+    style.weight = none
+    lacks_stress = true
+  }
+
+  if wanted.italic == true and not terminal.italic {
+    style.italic = none
+    lacks_stress = true
+  }
+
+  if wanted.underline == true and not terminal.underline {
+    style.underline = none
+    lacks_stress = true
+  }
+
+  if wanted.weight == :dim and not terminal.dim { style.weight = none }
+  if wanted.strikethrough == true and not terminal.strikethrough {
+    style.strikethrough = none
+    if terminal.dim and style.weight is none { style.weight = :dim }
+  }
+
+  if lacks_stress and terminal.underline {
+    style.underline = true
+  } else if lacks_stress and terminal.bold {
+    style.weight = :bold
+  }
+
+  style
+}
