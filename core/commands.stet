@@ -1,0 +1,128 @@
+// What a terminal is sent, and how each command is spelled.
+import ./abilities { Color, Terminal }
+import ./safe_text { SafeText }
+import ./style { Look, Weight }
+
+// One parameter of an SGR (Select Graphic Rendition) sequence.
+pub type Code =
+  | reset
+  | foreground(Color)
+  | background(Color)
+  | weight(Weight)
+  | italic(Bool)
+  | underline(Bool)
+  | strikethrough(Bool)
+
+pub type Command = print(SafeText) | line_break | restyle(List<Code>)
+
+// What a terminal does with some codes.
+pub spec fn after_codes(start: Look, codes: [Code]) -> Look {
+  last = codes.last() else return start
+  look = after_codes(start, codes[..codes.size - 1])
+  match last {
+    :reset => Look {}
+    :foreground(foreground) => Look { ..look, foreground }
+    :background(background) => Look { ..look, background }
+    :weight(weight) => Look { ..look, weight }
+    :italic(italic) => Look { ..look, italic }
+    :underline(underline) => Look { ..look, underline }
+    :strikethrough(strikethrough) => Look { ..look, strikethrough }
+  }
+}
+
+// Whether the terminal has declared the feature that the code turns on or off.
+pub spec fn Code.is_declared(self, terminal: Terminal) -> Bool {
+  has_colors = terminal.colors != :no_color
+  match self {
+    :reset => has_colors
+      or terminal.bold
+      or terminal.dim
+      or terminal.italic
+      or terminal.underline
+      or terminal.strikethrough
+    :foreground(color) | :background(color) => has_colors and terminal.has_color(color)
+    :weight(:normal) => terminal.bold or terminal.dim
+    :weight(:bold) => terminal.bold
+    :weight(:dim) => terminal.dim
+    :italic(_) => terminal.italic
+    :underline(_) => terminal.underline
+    :strikethrough(_) => terminal.strikethrough
+  }
+}
+
+// The codes that take a terminal from one look to another. They either change just what differs, or
+// reset it and start again, whichever takes fewer bytes.
+pub fn transition(from: Look, to: Look) -> List<Code> {
+  claim after_codes(from, result) == to
+  claim result.is_empty() == (from == to)
+  claim every terminal: Terminal {
+    if from.is_supported(terminal) and to.is_supported(terminal) {
+      every code in result { code.is_declared(terminal) }
+    }
+  }
+
+  if from == to { return [] }
+  var in_place = List<Code>(), afresh: List<Code> = [:reset]
+  add_changes(edit in_place, from, to)
+  add_changes(edit afresh, Look {}, to)
+  if parameters(afresh).size < parameters(in_place).size { afresh } else { in_place }
+}
+
+fn add_changes(edit codes: List<Code>, from: Look, to: Look) {
+  claim every start: Look {
+    if after_codes(start, old codes) == from { after_codes(start, codes) == to }
+  }
+
+  if from.weight != to.weight {
+    // Bold doesn't turn dim off, or dim bold.
+    if from.weight != :normal { codes.push(:weight(:normal)) }
+    if to.weight != :normal { codes.push(:weight(to.weight)) }
+  }
+
+  if from.italic != to.italic { codes.push(:italic(to.italic)) }
+  if from.underline != to.underline { codes.push(:underline(to.underline)) }
+  if from.strikethrough != to.strikethrough { codes.push(:strikethrough(to.strikethrough)) }
+  if from.foreground != to.foreground { codes.push(:foreground(to.foreground)) }
+  if from.background != to.background { codes.push(:background(to.background)) }
+}
+
+pub fn spell(commands: [Command]) -> Text {
+  var output = ""
+  for command in commands {
+    match command {
+      :print(safe) => output.add(safe.text)
+      :line_break => output.push('\n')
+      :restyle(codes) => output.add("\u{1b}[{parameters(codes)}m")
+    }
+  }
+
+  output
+}
+
+fn parameters(codes: [Code]) -> Text { codes.map(parameter).join(";") }
+
+fn parameter(code: Code) -> Text {
+  match code {
+    :reset => "0"
+    :foreground(color) => color_parameter(color, 30)
+    :background(color) => color_parameter(color, 40)
+    :weight(:normal) => "22"
+    :weight(:bold) => "1"
+    :weight(:dim) => "2"
+    :italic(is_on) => if is_on { "3" } else { "23" }
+    :underline(is_on) => if is_on { "4" } else { "24" }
+    :strikethrough(is_on) => if is_on { "9" } else { "29" }
+  }
+}
+
+// `black` is the layer's parameter for black, from which its others follow.
+fn color_parameter(color: Color, black: u8) -> Text {
+  base = Int(black)
+  match color {
+    :default => "{base + 9}"
+    :palette(index) if index < 8 => "{base + index}"
+    :palette(index) if index < 16 => "{base + 60 + (index - 8)}"
+    :palette(index) => "{base + 8};5;{index}"
+    :rgb(rgb) => "{base + 8};2;{rgb >> 16};{u8.wrap(rgb >> 8)};{u8.wrap(rgb)}"
+  }
+}
