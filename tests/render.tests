@@ -1,0 +1,56 @@
+import termstyle { Role, Sheet, Span, Style, Terminal, Theme }
+
+const theme = Theme {
+  roles: [
+    Role { name: "warning", style: Style { foreground: :rgb(0xffd700), weight: :bold } },
+    Role { name: "path", style: Style { foreground: termstyle.cyan } },
+  ],
+}
+
+// Renders with `^` in place of each escape character.
+fn render(spans: [Span], terminal: Terminal = Terminal.of(:ansi16)) -> Text {
+  Sheet.new(theme, terminal).render(spans).replace("\u{1b}", "^")
+}
+
+test "a nested role inherits from the outer one, which then resumes" {
+  spans: List<Span> = [
+    :role("warning", [:text("no "), :role("path", [:text("a.txt")]), :text("!")]),
+  ]
+  expect render(spans, Terminal.of(:true_color))
+    == "^[1;38;2;255;215;0mno ^[36ma.txt^[38;2;255;215;0m!^[0m"
+  expect render(spans, Terminal.of(:ansi256)) == "^[1;38;5;220mno ^[36ma.txt^[38;5;220m!^[0m"
+  expect render(spans, Terminal.of(:ansi16)) == "^[1;33mno ^[36ma.txt^[33m!^[0m"
+  expect render(spans, Terminal.of(:no_color)) == "^[1mno a.txt!^[0m"
+  expect render(spans, Terminal.of(:plain)) == "no a.txt!"
+}
+
+test "nothing is sent for empty spans, or between spans that look the same" {
+  expect render([]) == ""
+  expect render([:role("warning", [:role("path", []), :text("")])]) == ""
+  expect render([:role("path", [:text("a")]), :role("path", [:text("b")])]) == "^[36mab^[0m"
+}
+
+test "a line ends in the default style when its roles have ended" {
+  expect render([:role("path", [:text("a")]), :line_break, :text("b")]) == "^[36ma^[0m\nb"
+}
+
+test "text can't restyle the terminal or start a line" {
+  expect render([:text("\u{1b}[31mred\nerror: forged")]) == `\x1b[31mred\nerror: forged`
+}
+
+test "a role has to be defined, and only once" {
+  expect render([:role("pth", [])]) fails :unknown("pth")
+  twice = Theme { roles: [Role { name: "a" }, Role { name: "a" }] }
+  expect Sheet.new(twice, Terminal {}) fails :duplicate("a")
+}
+
+test "a failure's message can't control the terminal either" {
+  expect "{termstyle.RoleError.unknown("\u{1b}c")}" == `the theme has no role named "\x1bc"`
+}
+
+test "nesting has no limit" {
+  var spans: List<Span> = [:text("deep")]
+  for _ in 0..200_000 { spans = [:role("path", take spans)] }
+
+  expect render(spans) == "^[36mdeep^[0m"
+}
