@@ -1,5 +1,6 @@
 // What a terminal is sent, and how each command is spelled.
 import ./abilities { Color, Terminal }
+import ./address { Address }
 import ./safe_text { SafeText }
 import ./style { Look, Weight }
 
@@ -13,7 +14,8 @@ pub type Code =
   | underline(Bool)
   | strikethrough(Bool)
 
-pub type Command = print(SafeText) | line_break | restyle(List<Code>)
+// A `:link` ends any link that's open, and starts another if it has an address.
+pub type Command = print(SafeText) | line_break | restyle(List<Code>) | link(Address?)
 
 // What a terminal does with some codes.
 pub spec fn after_codes(start: Look, codes: [Code]) -> Look {
@@ -93,6 +95,7 @@ pub fn spell(commands: [Command]) -> Text {
       :print(safe) => output.add(safe.text)
       :line_break => output.push('\n')
       :restyle(codes) => output.add("\u{1b}[{parameters(codes)}m")
+      :link(address) => output.add("\u{1b}]8;;{address?.text else ""}\u{1b}\\")
     }
   }
 

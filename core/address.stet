@@ -1,0 +1,16 @@
+// A link's address, in a form that can't break out of the escape sequence that carries it.
+
+pub type Address { pub readonly text: Text }
+  claim not @text.is_empty() and every byte in @text.bytes { '!' <= byte <= '~' }
+
+// Angle brackets enclose an address where it's shown as text.
+const kept = ascii_set_where(c => c is '!'..='~' and c != '<' and c != '>')
+
+// Percent-encodes spaces, control characters and everything outside ASCII. Returns none for an
+// empty URL, which a terminal would take for the end of a link.
+pub fn Address.of(url: Str) -> Address? {
+  claim (result is none) == url.is_empty()
+
+  if url.is_empty() { return none }
+  Address { text: url.percent_encode(kept) }
+}
