@@ -51,6 +51,15 @@ pub fn Shade.is_legible_on(self, background: Shade) -> Bool {
   @squared_distance(background) >= square(min_contrast)
 }
 
+// How the color is drawn when it's dim. Terminals keep from a half to two thirds of it.
+pub fn Shade.faded(self, background: Shade) -> Shade {
+  Shade {
+    lightness: (3 * @lightness + 2 * background.lightness) / 5,
+    a: (3 * @a + 2 * background.a) / 5,
+    b: (3 * @b + 2 * background.b) / 5,
+  }
+}
+
 // Whether one is clearly a color and the other is a gray. By distance alone, a muted green is
 // nearer to gray than to the vivid green of a small palette, but gray doesn't mean what green does.
 pub fn Shade.differs_in_kind(self, other: Shade) -> Bool {

@@ -1,0 +1,49 @@
+import ./substitute { nearest_style }
+
+const terminal = Terminal { colors: :true_color, bold: true, dim: true, underline: true }
+const red = Style { foreground: :palette(1) }
+
+fn differ(a: Look, b: Look) -> Bool { look_different(a, b, terminal) }
+
+test differ {
+  Look { foreground: :palette(1) }, Look { foreground: :palette(2) }   => true
+  Look { foreground: :palette(9) }, Look { foreground: :palette(196) } => false
+  Look { foreground: :rgb(0xff0000) }, Look { foreground: :rgb(0xfe0000) } => false
+  Look { foreground: :palette(7) }, Look {}                            => false
+  Look { background: :palette(0) }, Look {}                            => false
+  Look { background: :palette(4) }, Look {}                            => true
+  Look { weight: :bold }, Look {}                                      => true
+  Look { weight: :dim }, Look {}                                       => true
+  Look { weight: :dim }, Look { foreground: :palette(8) }              => false
+}
+
+test "red and bright red are alike in bold, unless bold leaves colors alone" {
+  a = Look { foreground: :palette(1), weight: :bold }
+  b = Look { foreground: :palette(9), weight: :bold }
+  expect not differ(a, b)
+  expect look_different(a, b, Terminal { ..terminal, bold_brightens: false })
+}
+
+test "styles with different colors go on inheriting everything else" {
+  cyan = Style { foreground: :palette(6) }
+  expect pin_difference(red, cyan, terminal) == (red, cyan)
+}
+
+test "a style doesn't inherit what would make it look like the other" {
+  bold_red = Style { ..red, weight: :bold }
+  expect pin_difference(red, bold_red, terminal) == (Style { ..red, weight: :normal }, bold_red)
+  expect pin_difference(red, Style {}, terminal) == (red, Style { foreground: :default })
+
+  (a, b) = pin_difference(red, Style { foreground: :palette(9) }, terminal)
+  expect a.weight == :normal and b.weight == :normal
+}
+
+test "styles can be kept apart exactly if they look different alone" (
+  wanted: [Style; 2],
+  any_terminal: Terminal,
+) {
+  a = nearest_style(wanted[0], any_terminal)
+  b = nearest_style(wanted[1], any_terminal)
+  (x, y) = pin_difference(a, b, any_terminal)
+  expect always_differ(x, y, any_terminal) == look_different(a.alone(), b.alone(), any_terminal)
+}
