@@ -26,6 +26,8 @@ pub type Sheet = sheet.Sheet
 pub type Span = layout.Span
 
 pub type RoleError = theme.RoleError
+pub type Collision = sheet.Collision
+pub type RolePair = theme.RolePair
 
 // The named colors. Their bright versions are `:palette(8)` to `:palette(15)`, in the same order.
 pub const black: Color = :palette(0)

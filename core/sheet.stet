@@ -1,21 +1,64 @@
 // A theme that has been fitted to a terminal.
 import ./abilities { Terminal }
+import ./assignment { assign }
 import ./commands { spell }
+import ./distinction { always_differ }
 import ./layout { Span, lay_out }
 import ./style { Style }
-import ./substitute { is_usable, nearest_style }
-import ./theme { RoleError, Theme }
+import ./substitute { is_usable }
+import ./theme { RoleError, RolePair, Theme, quoted }
 
-pub type Sheet { terminal: Terminal, styles: Map<Text, Style> }
+pub type Sheet {
+  terminal: Terminal,
+  styles: Map<Text, Style>,
+  // The distinct roles that may look alike. Only `new_lossy` leaves any.
+  pub readonly collisions: List<RolePair>,
+}
   claim every _, style in @styles { is_usable(style, @terminal) }
 
-// Gives each role the nearest style that the terminal supports.
-pub fn Sheet.new(theme: Theme, terminal: Terminal) -> Sheet fails RoleError {
-  theme.validate()
-  var styles = Map<Text, Style>()
-  for role in theme.roles { styles[role.name] = nearest_style(role.style, terminal) }
+// Some roles that were marked as distinct couldn't be kept apart on this terminal.
+pub data Collision { pairs: List<RolePair> }
 
-  Sheet { terminal, styles }
+pub Collision is Shown {
+  fn text(self) -> Text {
+    listed = @pairs.map(pair => "{quoted(pair.first)} and {quoted(pair.second)}").join(", ")
+    "these roles may look alike on this terminal: {listed}"
+  }
+}
+
+// Gives each role the nearest style that the terminal supports. Fails if two distinct roles can't
+// be kept apart.
+pub fn Sheet.new(theme: Theme, terminal: Terminal) -> Sheet fails RoleError | Collision {
+  claim if succeeds {
+    result.terminal == terminal and every pair: RolePair {
+      if theme.separates(pair) { are_apart(pair, result.styles, terminal) }
+    }
+  }
+
+  sheet = Sheet.new_lossy(theme, terminal)
+  if not sheet.collisions.is_empty() { fail Collision { pairs: sheet.collisions } }
+  sheet
+}
+
+// Like `new`, but lists the roles that couldn't be kept apart in `collisions`, and carries on.
+pub fn Sheet.new_lossy(theme: Theme, terminal: Terminal) -> Sheet fails RoleError {
+  claim if succeeds {
+    result.terminal == terminal and every pair: RolePair {
+      result.collisions.has(pair)
+        == (theme.separates(pair) and not are_apart(pair, result.styles, terminal))
+    }
+  }
+
+  theme.validate()
+  styles = assign(theme, terminal)
+  collisions = theme.distinct_pairs().keys().filter(pair => not are_apart(pair, styles, terminal))
+  Sheet { terminal, styles, collisions }
+}
+
+fn are_apart(pair: RolePair, styles: Map<Text, Style>, terminal: Terminal) -> Bool {
+  styles.get(pair.first) is some(first)
+    and styles.get(pair.second) is some(second)
+    and always_differ(first, second, terminal)
 }
 
 // Returns the text to write to the terminal, which has to be in its default style, and will be

@@ -4,7 +4,15 @@ import ./style { Style }
 
 pub data Role { name: Text, style: Style = Style {} }
 
-pub data Theme { roles: List<Role> }
+pub data Theme {
+  // Where two compete for a look, the earlier one gets it.
+  roles: List<Role>,
+  // Groups of roles' names. The roles in a group mean different things, so they mustn't look alike.
+  distinct: List<List<Text>> = [],
+}
+
+// The names of two roles, in alphabetical order.
+pub data RolePair { first: Text, second: Text }
 
 pub type RoleError = unknown(Text) | duplicate(Text)
 
@@ -26,4 +34,31 @@ internal fn Theme.validate(self) fails RoleError {
     if names.has(role.name) { fail :duplicate(role.name) }
     names.add(role.name)
   }
+
+  for group in @distinct {
+    if group.first_where(name => not names.has(name)) is some(name) { fail :unknown(name) }
+  }
+}
+
+// Whether the author marked the two as distinct.
+internal spec fn Theme.separates(self, pair: RolePair) -> Bool {
+  pair.first < pair.second
+    and any group in @distinct { group.has(pair.first) and group.has(pair.second) }
+}
+
+internal fn Theme.distinct_pairs(self) -> Set<RolePair> {
+  claim every pair: RolePair { result.has(pair) == @separates(pair) }
+
+  Set.of(@distinct.flat_map(pairs_in))
+}
+
+fn pairs_in(group: [Text]) -> List<RolePair> {
+  claim every pair: RolePair {
+    result.has(pair)
+      == (pair.first < pair.second and group.has(pair.first) and group.has(pair.second))
+  }
+
+  group.flat_map(first => {
+    group.filter(second => first < second).map(second => RolePair { first, second })
+  })
 }
