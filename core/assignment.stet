@@ -1,17 +1,19 @@
 // Chooses each role's style for a terminal.
 import ./abilities { Terminal }
-import ./distinction { pin_difference }
-import ./style { Style }
-import ./substitute { is_usable, nearest_style }
-import ./theme { Theme }
+import ./distinction { look_different, pin_difference }
+import ./style { Look, Style }
+import ./substitute { alternatives, is_usable, nearest_style }
+import ./theme { Role, Theme }
 
-// The theme has to be valid.
+// A role, with what its style has to differ from.
+type Request { role: read Role, rivals: List<Text>, must_stand_out: Bool }
+
+// The theme has to be valid. This is a greedy search, so `Sheet` checks what it comes up with.
 pub fn assign(theme: Theme, terminal: Terminal) -> Map<Text, Style> {
-  claim every _, style in result { is_usable(style, terminal) }
+  claim all_usable(result, terminal)
 
   var styles = Map<Text, Style>()
-  for role in theme.roles { styles[role.name] = nearest_style(role.style, terminal) }
-
+  place(edit styles, theme.roles.map(role => Request.new(role, theme, terminal)), terminal)
   for pair in theme.distinct_pairs() {
     (first, second) = pin_difference(styles[pair.first], styles[pair.second], terminal)
     styles[pair.first] = first
@@ -19,4 +21,66 @@ pub fn assign(theme: Theme, terminal: Terminal) -> Map<Text, Style> {
   }
 
   styles
+}
+
+pub spec fn all_usable(styles: Map<Text, Style>, terminal: Terminal) -> Bool {
+  every _, style in styles { is_usable(style, terminal) }
+}
+
+// Nearest styles are given out first, so that one role's fallback doesn't displace another role.
+fn place(edit styles: Map<Text, Style>, requests: [Request], terminal: Terminal) {
+  claim if all_usable(old styles, terminal) { all_usable(styles, terminal) }
+
+  for request in requests {
+    nearest = nearest_style(request.role.style, terminal)
+    if request.is_met_by(nearest, styles, terminal) { styles[request.role.name] = nearest }
+  }
+
+  for request in requests {
+    if not styles.has(request.role.name) {
+      styles[request.role.name] = request.fall_back(styles, terminal)
+    }
+  }
+}
+
+fn Request.new(role: Role, theme: Theme, terminal: Terminal) -> Request {
+  from role
+
+  rivals = theme.rivals_of(role.name)
+  must_stand_out = not rivals.is_empty() and catches_the_eye(role.style.alone(), terminal)
+  Request { role, rivals, must_stand_out }
+}
+
+// Dim and gray text is meant to recede, so it would be wrong to make it bold just to be seen.
+fn catches_the_eye(look: Look, terminal: Terminal) -> Bool {
+  has_hue =
+    look.foreground != :default and not terminal.shade(look.foreground, :foreground).is_gray()
+  has_emphasis = look.weight == :bold or look.italic or look.underline or look.strikethrough
+  has_hue or has_emphasis or look.background != :default
+}
+
+fn Request.fall_back(self, styles: Map<Text, Style>, terminal: Terminal) -> Style {
+  claim is_usable(result, terminal)
+
+  candidates = alternatives(@role.style, terminal)
+  candidates.first_where(style => @is_met_by(style, styles, terminal))
+    else candidates.first_where(style => @is_free(style, styles, terminal))
+    else nearest_style(@role.style, terminal)
+}
+
+fn Request.is_met_by(self, style: Style, styles: Map<Text, Style>, terminal: Terminal) -> Bool {
+  not @blends_in(style, terminal) and @is_free(style, styles, terminal)
+}
+
+// Whether the style differs from those that the role's rivals have been given so far.
+fn Request.is_free(self, style: Style, styles: Map<Text, Style>, terminal: Terminal) -> Bool {
+  @rivals.all(name => {
+    rival = styles.get(name) else return true
+    look_different(style.alone(), rival.alone(), terminal)
+  })
+}
+
+// Whether the role would pass for ordinary text when it shouldn't.
+fn Request.blends_in(self, style: Style, terminal: Terminal) -> Bool {
+  @must_stand_out and not look_different(style.alone(), Look {}, terminal)
 }

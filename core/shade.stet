@@ -67,6 +67,6 @@ pub fn Shade.differs_in_kind(self, other: Shade) -> Bool {
 }
 
 fn Shade.is_colorful(self) -> Bool { square(@a) + square(@b) >= square(min_colorful_chroma) }
-fn Shade.is_gray(self) -> Bool { square(@a) + square(@b) <= square(max_gray_chroma) }
+pub fn Shade.is_gray(self) -> Bool { square(@a) + square(@b) <= square(max_gray_chroma) }
 
 fn square(n: Int) -> Int { n * n }

@@ -1,11 +1,10 @@
 // A theme that has been fitted to a terminal.
 import ./abilities { Terminal }
-import ./assignment { assign }
+import ./assignment { all_usable, assign }
 import ./commands { spell }
 import ./distinction { always_differ }
 import ./layout { Span, lay_out }
 import ./style { Style }
-import ./substitute { is_usable }
 import ./theme { RoleError, RolePair, Theme, quoted }
 
 pub type Sheet {
@@ -14,7 +13,7 @@ pub type Sheet {
   // The distinct roles that may look alike. Only `new_lossy` leaves any.
   pub readonly collisions: List<RolePair>,
 }
-  claim every _, style in @styles { is_usable(style, @terminal) }
+  claim all_usable(@styles, @terminal)
 
 // Some roles that were marked as distinct couldn't be kept apart on this terminal.
 pub data Collision { pairs: List<RolePair> }
@@ -26,8 +25,9 @@ pub Collision is Shown {
   }
 }
 
-// Gives each role the nearest style that the terminal supports. Fails if two distinct roles can't
-// be kept apart.
+// Gives each role the nearest style that the terminal supports. Where distinct roles would look
+// alike, it tries another close color, and then bold and underline. Fails if two of them still
+// can't be kept apart.
 pub fn Sheet.new(theme: Theme, terminal: Terminal) -> Sheet fails RoleError | Collision {
   claim if succeeds {
     result.terminal == terminal and every pair: RolePair {

@@ -15,6 +15,56 @@ pub fn nearest_style(wanted: Style, terminal: Terminal) -> Style {
   Style { ..nearest_emphasis(wanted, terminal), foreground, background }
 }
 
+// What's added to a style that's taken, in the order that it's tried. Taking emphasis away comes
+// last.
+const fallbacks: List<Style> = [
+  Style {},
+  Style { weight: :bold },
+  Style { underline: true },
+  Style { weight: :bold, underline: true },
+  Style { weight: :normal, underline: true },
+  Style { weight: :bold, underline: false },
+  Style { weight: :normal, underline: false },
+]
+
+// The styles that a role could be given if its nearest is taken, best first.
+pub fn alternatives(wanted: Style, terminal: Terminal) -> List<Style> {
+  claim every style in result { is_usable(style, terminal) }
+
+  nearest = nearest_style(wanted, terminal)
+  recolored = close_colors(wanted, nearest.alone().background, terminal)
+    .map(color => Style { ..nearest, foreground: color })
+
+  var styles = List<Style>()
+  for fallback in fallbacks {
+    for base in [nearest] + recolored {
+      style = Style {
+        ..base,
+        weight: fallback.weight else base.weight,
+        underline: fallback.underline else base.underline,
+      }
+
+      if is_usable(style, terminal) { styles.push(style) }
+    }
+  }
+
+  styles
+}
+
+// The text colors that are at most half as far again as the nearest, as red and yellow both are
+// from orange. One that's further off would change the role's meaning.
+fn close_colors(wanted: Style, background: Color, terminal: Terminal) -> List<Color> {
+  color = wanted.foreground else return []
+  candidates = legible_colors(color, background, terminal)
+  nearest = candidates.first() else return []
+  target = terminal.shade(color, :foreground)
+  least = terminal.shade(nearest, :foreground).squared_distance(target)
+  candidates[1..].filter(candidate => {
+    shade = terminal.shade(candidate, :foreground)
+    not shade.differs_in_kind(target) and 4 * shade.squared_distance(target) <= 9 * least
+  })
+}
+
 // The background gets its nearest color, and the text the nearest that can be read on that. Both
 // are left out if there's no such pair.
 fn nearest_pair(wanted: Style, terminal: Terminal) -> (Color?, Color?) {

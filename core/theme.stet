@@ -40,6 +40,15 @@ internal fn Theme.validate(self) fails RoleError {
   }
 }
 
+// The roles that share a group with this one. A role is listed once for each such group.
+internal fn Theme.rivals_of(self, name: Str) -> List<Text> {
+  @distinct.flat_map(group => if group.has(name) {
+    group.filter(other => other != name)
+  } else {
+    []
+  })
+}
+
 // Whether the author marked the two as distinct.
 internal spec fn Theme.separates(self, pair: RolePair) -> Bool {
   pair.first < pair.second

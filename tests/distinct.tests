@@ -45,3 +45,48 @@ test "a role in a bold heading doesn't turn into its bold rival" {
   expect render(sheet, [:role("heading", [:role("a", [:text("a")])])]) == "^[31ma^[0m"
   expect render(sheet, [:role("heading", [:role("c", [:text("c")])])]) == "^[1;32mc^[0m"
 }
+
+// Each role's name in that role, without the resets in between.
+fn samples(styles: [Style], terminal: Terminal) -> Text {
+  theme = all_distinct(styles)
+  sheet = Sheet.new(theme, terminal)
+  theme.roles
+    .map(role => render(sheet, [:role(role.name, [:text(role.name)])]).replace("^[0m", ""))
+    .join(" ")
+}
+
+test "roles with the same color fall back on bold and underline" {
+  expect samples([red, red, red, red], Terminal.of(:ansi16))
+    == "^[31ma ^[1;31mb ^[4;31mc ^[1;4;31md"
+  expect samples([red, red], Terminal { colors: :ansi8, underline: true }) == "^[31ma ^[4;31mb"
+}
+
+test "colors that are too close to tell apart collide, even where both can be shown" {
+  reds = [Style { foreground: :rgb(0xff0000) }, Style { foreground: :rgb(0xfe0000) }]
+  expect samples(reds, Terminal.of(:true_color)) == "^[38;2;255;0;0ma ^[1;38;2;254;0;0mb"
+}
+
+test "a color that's nearly as close is tried before emphasis" {
+  orange = Style { foreground: :rgb(0xff8c00) }
+  expect samples([orange], Terminal.of(:ansi16)) == "^[33ma"
+  expect samples([Style { foreground: termstyle.yellow }, orange], Terminal.of(:ansi16))
+    == "^[33ma ^[91mb"
+
+  amber = Style { foreground: :rgb(0xff9900) }
+  expect samples([Style { foreground: termstyle.yellow }, amber], Terminal.of(:ansi16))
+    == "^[33ma ^[1;33mb"
+}
+
+test "a fallback doesn't take a later role's own style" {
+  expect samples([red, red, Style { ..red, weight: :bold }], Terminal.of(:ansi16))
+    == "^[31ma ^[4;31mb ^[1;31mc"
+}
+
+test "without colors, colored roles still stand out from ordinary text, and gray ones don't" {
+  gray = Style { foreground: :palette(8) }
+  expect samples([gray, red, green], Terminal.of(:no_color)) == "a ^[1mb ^[4mc"
+}
+
+test "emphasis is taken away once there's none left to add" {
+  expect samples([bold, bold, bold], Terminal.of(:no_color)) == "^[1ma ^[1;4mb ^[4mc"
+}
