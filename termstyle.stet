@@ -7,6 +7,7 @@ pub module
 
 import ./core/abilities
 import ./core/layout
+import ./core/marker
 import ./core/shade
 import ./core/sheet
 import ./core/style
@@ -17,6 +18,7 @@ pub type ColorDepth = abilities.ColorDepth
 
 pub type Theme = theme.Theme
 pub type Role = theme.Role
+pub type Marker = marker.Marker
 pub type Style = style.Style
 pub type Weight = style.Weight
 pub type Color = abilities.Color

@@ -1,9 +1,10 @@
 // Turns nested spans into a terminal's commands.
 import ./abilities { Terminal }
 import ./address { Address }
+import ./assignment { Assignment }
 import ./commands { Command }
 import ./pen { Pen, is_declared, link_after, look_after }
-import ./style { Look, Style }
+import ./style { Look }
 import ./theme { RoleError }
 
 pub type Span =
@@ -19,7 +20,7 @@ pub type Span =
 type Frame { rest: [Span], look: Look, link: Address?, ending: Ending }
 
 // What's left to do when a span's content has been shown.
-type Ending = nothing | link(Label)
+type Ending = nothing | marker(Str) | link(Label)
 
 type Label { url: Str, address: Address, start: Size }
 
@@ -28,9 +29,9 @@ spec fn Frame.is_supported(self, terminal: Terminal) -> Bool {
 }
 
 // This keeps its own stack, so that no depth of nesting overflows the program's.
-pub fn lay_out(spans: [Span], styles: Map<Text, Style>, terminal: Terminal) -> List<Command>
+pub fn lay_out(spans: [Span], assignment: Assignment, terminal: Terminal) -> List<Command>
     fails RoleError {
-  proved require every _, style in styles { style.alone().is_supported(terminal) }
+  proved require every _, style in assignment.styles { style.alone().is_supported(terminal) }
 
   claim if succeeds { look_after(result) == Look {} and link_after(result) is none }
   claim if succeeds {
@@ -53,9 +54,15 @@ pub fn lay_out(spans: [Span], styles: Map<Text, Style>, terminal: Terminal) -> L
       :text(text) => pen.print(text, frame.look, frame.link)
       :line_break => pen.break_line(frame.look, frame.link)
       :role(name, content) => {
-        style = styles.get(name) else fail :unknown(name)
+        style = assignment.styles.get(name) else fail :unknown(name)
         look = style.inside(frame.look, terminal)
-        open.push(Frame { rest: content, look, link: frame.link, ending: :nothing })
+        var inner = Frame { rest: content, look, link: frame.link, ending: :nothing }
+        if assignment.markers.get(name) is some(brackets) {
+          pen.print(brackets.open, look, frame.link)
+          inner.ending = :marker(brackets.close)
+        }
+
+        open.push(inner)
       }
       :link(url, content) => {
         var inner = Frame { rest: content, look: frame.look, link: frame.link, ending: :nothing }
@@ -79,6 +86,7 @@ fn close(edit pen: Pen, frame: Frame) {
 
   match frame.ending {
     :nothing => {}
+    :marker(text) => pen.print(text, frame.look, frame.link)
     :link(label) => {
       if pen.position() == label.start {
         pen.print(label.address.text, frame.look, frame.link)

@@ -1,19 +1,17 @@
 // A theme that has been fitted to a terminal.
 import ./abilities { Terminal }
-import ./assignment { all_usable, assign }
+import ./assignment { Assignment, all_usable, assign }
 import ./commands { spell }
-import ./distinction { always_differ }
 import ./layout { Span, lay_out }
-import ./style { Style }
 import ./theme { RoleError, RolePair, Theme, quoted }
 
 pub type Sheet {
   terminal: Terminal,
-  styles: Map<Text, Style>,
+  assignment: Assignment,
   // The distinct roles that may look alike. Only `new_lossy` leaves any.
   pub readonly collisions: List<RolePair>,
 }
-  claim all_usable(@styles, @terminal)
+  claim all_usable(@assignment.styles, @terminal)
 
 // Some roles that were marked as distinct couldn't be kept apart on this terminal.
 pub data Collision { pairs: List<RolePair> }
@@ -26,12 +24,12 @@ pub Collision is Shown {
 }
 
 // Gives each role the nearest style that the terminal supports. Where distinct roles would look
-// alike, it tries another close color, and then bold and underline. Fails if two of them still
-// can't be kept apart.
+// alike, it tries another close color, then bold and underline, and then markers. Fails if two of
+// them still can't be kept apart.
 pub fn Sheet.new(theme: Theme, terminal: Terminal) -> Sheet fails RoleError | Collision {
   claim if succeeds {
     result.terminal == terminal and every pair: RolePair {
-      if theme.separates(pair) { are_apart(pair, result.styles, terminal) }
+      if theme.separates(pair) { result.assignment.keeps_apart(pair, terminal) }
     }
   }
 
@@ -45,24 +43,19 @@ pub fn Sheet.new_lossy(theme: Theme, terminal: Terminal) -> Sheet fails RoleErro
   claim if succeeds {
     result.terminal == terminal and every pair: RolePair {
       result.collisions.has(pair)
-        == (theme.separates(pair) and not are_apart(pair, result.styles, terminal))
+        == (theme.separates(pair) and not result.assignment.keeps_apart(pair, terminal))
     }
   }
 
   theme.validate()
-  styles = assign(theme, terminal)
-  collisions = theme.distinct_pairs().keys().filter(pair => not are_apart(pair, styles, terminal))
-  Sheet { terminal, styles, collisions }
-}
-
-fn are_apart(pair: RolePair, styles: Map<Text, Style>, terminal: Terminal) -> Bool {
-  styles.get(pair.first) is some(first)
-    and styles.get(pair.second) is some(second)
-    and always_differ(first, second, terminal)
+  assignment = assign(theme, terminal)
+  collisions =
+    theme.distinct_pairs().keys().filter(pair => not assignment.keeps_apart(pair, terminal))
+  Sheet { terminal, assignment, collisions }
 }
 
 // Returns the text to write to the terminal, which has to be in its default style, and will be
 // again afterward. Fails if a span names a role that the theme doesn't have.
 pub fn Sheet.render(self, spans: [Span]) -> Text fails RoleError {
-  spell(lay_out(spans, @styles, @terminal))
+  spell(lay_out(spans, @assignment, @terminal))
 }

@@ -34,10 +34,11 @@ pub fn alternatives(wanted: Style, terminal: Terminal) -> List<Style> {
   nearest = nearest_style(wanted, terminal)
   recolored = close_colors(wanted, nearest.alone().background, terminal)
     .map(color => Style { ..nearest, foreground: color })
+  bases = [nearest] + recolored
 
   var styles = List<Style>()
   for fallback in fallbacks {
-    for base in [nearest] + recolored {
+    for base in bases {
       style = Style {
         ..base,
         weight: fallback.weight else base.weight,

@@ -1,11 +1,12 @@
 // What an author supplies: the roles that output is written in, and how each should look.
+import ./marker { Marker }
 import ./safe_text { SafeText }
 import ./style { Style }
 
-pub data Role { name: Text, style: Style = Style {} }
+pub data Role { name: Text, style: Style = Style {}, marker: Marker = :name }
 
 pub data Theme {
-  // Where two compete for a look, the earlier one gets it.
+  // Where two compete for a look, one whose marker is off gets it, or else the earlier one.
   roles: List<Role>,
   // Groups of roles' names. The roles in a group mean different things, so they mustn't look alike.
   distinct: List<List<Text>> = [],
@@ -14,13 +15,14 @@ pub data Theme {
 // The names of two roles, in alphabetical order.
 pub data RolePair { first: Text, second: Text }
 
-pub type RoleError = unknown(Text) | duplicate(Text)
+pub type RoleError = unknown(Text) | duplicate(Text) | blank_marker(Text)
 
 pub RoleError is Shown {
   fn text(self) -> Text {
     match self {
       :unknown(name) => "the theme has no role named {quoted(name)}"
       :duplicate(name) => "the theme has two roles named {quoted(name)}"
+      :blank_marker(name) => "the marker of {quoted(name)} needs visible text on both sides"
     }
   }
 }
@@ -32,6 +34,7 @@ internal fn Theme.validate(self) fails RoleError {
   var names = Set<Text>()
   for role in @roles {
     if names.has(role.name) { fail :duplicate(role.name) }
+    if role.marker.is_blank() { fail :blank_marker(role.name) }
     names.add(role.name)
   }
 

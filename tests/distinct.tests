@@ -1,9 +1,11 @@
 import termstyle { Collision, Role, RolePair, Sheet, Span, Style, Terminal, Theme }
 
-// A theme whose roles are named a, b, c and so on, and are all distinct.
+// A theme whose roles are named a, b, c and so on, are all distinct, and have no markers.
 fn all_distinct(styles: [Style]) -> Theme {
   var roles = List<Role>()
-  for at, style in styles { roles.push(Role { name: "{Char(u8(0x61 + at))}", style }) }
+  for at, style in styles {
+    roles.push(Role { name: "{Char(u8(0x61 + at))}", style, marker: :off })
+  }
 
   Theme { roles, distinct: [roles.map(role => role.name)] }
 }

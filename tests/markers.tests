@@ -1,0 +1,73 @@
+import termstyle { Marker, Role, Sheet, Span, Style, Terminal, Theme }
+
+const red = Style { foreground: termstyle.red }
+
+// Distinct red roles named a, b, c and so on.
+fn theme_of(markers: [Marker]) -> Theme {
+  var roles = List<Role>()
+  for at, marker in markers {
+    roles.push(Role { name: "{Char(u8(0x61 + at))}", style: red, marker })
+  }
+
+  Theme { roles, distinct: [roles.map(role => role.name)] }
+}
+
+// An x in each role, with `^` in place of each escape character.
+fn samples(markers: [Marker], terminal: Terminal) -> Text {
+  theme = theme_of(markers)
+  sheet = Sheet.new(theme, terminal)
+  theme.roles
+    .map(role => sheet.render([:role(role.name, [:text("x")])]).replace("\u{1b}", "^"))
+    .join(" ")
+}
+
+fn collides(a: Marker, b: Marker) -> Bool {
+  not Sheet.new_lossy(theme_of([a, b]), Terminal {}).collisions.is_empty()
+}
+
+test "markers appear only when the styles have run out" {
+  markers: List<Marker> = [:name, :around("*", "*")]
+  expect samples(markers, Terminal { bold: true, underline: true }) == "^[1mx^[0m ^[4mx^[0m"
+  expect samples(markers, Terminal { bold: true }) == "^[1mx^[0m *x*"
+  expect samples(markers, Terminal {}) == "[a: x] *x*"
+}
+
+test "roles that have to share a color are both marked" {
+  expect samples([:name, :name], Terminal { colors: :ansi8 }) == "^[31m[a: x]^[0m ^[31m[b: x]^[0m"
+}
+
+test "a role without a marker chooses first" {
+  expect samples([:name, :off], Terminal { bold: true }) == "[a: x] ^[1mx^[0m"
+}
+
+test "markers nest" {
+  spans: List<Span> = [:role("a", [:text("x "), :role("b", [:text("y")]), :text(" z")])]
+  expect Sheet.new(theme_of([:name, :name]), Terminal {}).render(spans) == "[a: x [b: y] z]"
+}
+
+test "a role that isn't distinct is never marked" {
+  theme = Theme { ..theme_of([:name, :name]), distinct: [] }
+  expect Sheet.new(theme, Terminal {}).render([:role("a", [:text("x")])]) == "x"
+}
+
+test collides {
+  :name, :name                                 => false
+  :name, :off                                  => true
+  :name, :around("[a: ", "]")                  => true
+  :around("(", ")"), :around("(", "]")         => false
+  :around("*", "*"), :around("*", "*")         => true
+  :around("*", "*"), :around("* ", "\u{a0}*")  => true
+  :around("*", "*"), :around("*\u{200b}", "*") => true
+  :around("é", "*"), :around("e\u{301}", "*")  => true
+}
+
+test "a marker has to be visible on both sides" {
+  blank = each("", " ", "\u{200b}", "\u{3000}")
+  expect Sheet.new(theme_of([:around(blank, "*")]), Terminal {}) fails :blank_marker("a")
+  expect Sheet.new(theme_of([:around("*", blank)]), Terminal {}) fails :blank_marker("a")
+}
+
+test "a marker can't control the terminal" {
+  expect samples([:around("\u{1b}[1m", "»"), :name], Terminal { ascii_only: true })
+    == `\x1b[1mx\u{00bb} [b: x]`
+}
