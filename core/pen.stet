@@ -37,12 +37,28 @@ pub spec fn is_declared(command: Command, terminal: Terminal) -> Bool {
   }
 }
 
+// Whether the command was added in this look and link, after one sequence for each of those that
+// had to change, and nothing else.
+spec fn Pen.has_added(self, command: Command, look: Look, link: Address?, before: Pen) -> Bool {
+  changes = (if look == before.look { 0 } else { 1 }) + (if link == before.link { 0 } else { 1 })
+  before.commands.is_prefix_of(@commands)
+    and @commands.size == before.commands.size + changes + 1
+    and @commands.last() == command
+    and look_after(@commands) == look
+    and link_after(@commands) == link
+}
+
 pub fn Pen.new(terminal: Terminal) -> Pen { Pen { terminal } }
 
 pub fn Pen.print(edit self, text: Str, look: Look, link: Address?) {
   proved require look.is_supported(@terminal) and (link is none or @terminal.links)
 
   claim @terminal == old @terminal
+  claim if SafeText.of(text, @terminal.ascii_only).text.is_empty() {
+    @commands == old @commands
+  } else {
+    @has_added(:print(SafeText.of(text, @terminal.ascii_only)), look, link, old self)
+  }
 
   safe = SafeText.of(text, @terminal.ascii_only)
   if safe.text.is_empty() { return }
@@ -57,6 +73,7 @@ pub fn Pen.break_line(edit self, look: Look, link: Address?) {
   proved require look.is_supported(@terminal) and (link is none or @terminal.links)
 
   claim @terminal == old @terminal
+  claim @has_added(:line_break, Look { ..look, background: :default }, link, old self)
 
   @restyle(Look { ..look, background: :default })
   @relink(link)
