@@ -2,7 +2,7 @@
 
 ## Open questions about the spec
 - **Is a line feed or a tab in user text a control character?** Taken as yes, since a line feed lets a file name forge a line of output. Both are shown as escapes, and the author asks for a line break separately.
-- **Whose look does nested text have?** Taken as its innermost role's. So a path in a warning may look like a path in an error.
+- **Whose look does nested text have?** Taken as its innermost role's. So a path in a warning may look like a path in an error, and a role that isn't marked as distinct may look like any other.
 - **How alike is "identical"?** Taken as "too close for a reader to tell", so #ff0000 and #fe0000 collide.
 
 ## Rules that must always hold
@@ -12,3 +12,17 @@
 4. Text from outside can't control my terminal. Its control characters are shown, and the rest of it is left alone.
 5. Each piece of text appears in its role's look, and no escape sequence is sent that changes nothing.
 6. A substituted color never makes text vanish into its background.
+
+## Other rules that a user would notice
+- Two colors are alike if they're under 0.07 apart in Oklab, and text needs 0.15 from its background. Text with less gets the nearest color that has enough, even if the terminal could show the one that was asked for.
+- Bold is assumed to brighten the first 8 colors, unless `bold_brightens` is false. Dim counts as three fifths of a color, so dim white is like gray.
+- A clear color isn't replaced by a gray, or a gray by a color, while there's another choice. With 256 colors, the first 16 are never substitutes.
+- Missing bold, italic or underline becomes underline, or else bold. Missing strikethrough becomes dim, and missing dim is dropped.
+- A distinct role is also kept from looking like ordinary text when it isn't nested, unless its style is only dim, gray or empty. If that can't be done, it isn't a collision.
+- Roles whose marker is off choose their styles first. The search is greedy, so with overlapping groups it may report a collision that another choice would avoid.
+- A marker has to be visible on both sides. It's ordinary text, so user text can imitate one.
+- A nested role doesn't inherit a color that would hide its text.
+- Marks that reorder text, and the line and paragraph separators, count as control characters. A backslash isn't escaped.
+- A line break never has a background color, which would fill the next line on many terminals.
+- The innermost link wins. A link with no label shows its URL, one with no URL is just its label, and a URL isn't repeated after a label that equals it.
+- Spaces, angle brackets, control characters and anything outside ASCII are percent-encoded in a URL. Its scheme isn't checked.
