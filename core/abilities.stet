@@ -59,6 +59,15 @@ pub fn Terminal.of(support: ColorSupport) -> Terminal {
 }
 
 internal fn Terminal.has_color(self, color: Color) -> Bool {
+  // The claims that output uses only declared colors all rest on this function.
+  claim result == match @colors {
+    :no_color => color is :default
+    :ansi8 => color is :default | :palette(0..=7)
+    :ansi16 => color is :default | :palette(0..=15)
+    :ansi256 => color is not :rgb(_)
+    :true_color => true
+  }
+
   match color {
     :default => true
     :palette(index) => index < @colors.palette_size
