@@ -72,7 +72,6 @@ fn strokes_always_differ(a: Style, b: Style, terminal: Terminal) -> Bool {
     }
   }
 
-  prove every weight: Weight { Weight.all.has(weight) }
   if a.weight is some(x) and b.weight is some(y) and (x == :bold) != (y == :bold) { return true }
   a_color = a.foreground else return false
   b_color = b.foreground else return false

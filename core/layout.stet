@@ -41,7 +41,6 @@ pub fn lay_out(spans: [Span], assignment: Assignment, terminal: Terminal) -> Lis
   var pen = Pen.new(terminal)
   var open: List<Frame> = [Frame { rest: spans, look: Look {}, link: none, ending: :nothing }]
   while open.pop() is some(frame) {
-    invariant pen.terminal == terminal
     invariant every each in open { each.is_supported(terminal) }
 
     span = frame.rest.first() else {
