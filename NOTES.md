@@ -15,13 +15,13 @@
 
 ## Other rules that a user would notice
 - Two colors are alike if they're under 0.07 apart in Oklab, and text needs 0.15 from its background. Text with less gets the nearest color that has enough, even if the terminal could show the one that was asked for.
-- Bold is assumed to brighten the first 8 colors, unless `bold_brightens` is false. Dim counts as three fifths of a color, so dim white is like gray.
+- Bold is assumed to brighten the first 8 colors, unless `bold_brightens` is false. Dim counts as three fifths of a color, so dim white is like gray. Dim text needs its 0.15 after that, and isn't dim if no color has enough.
 - A clear color isn't replaced by a gray, or a gray by a color, while there's another choice. With 256 colors, the first 16 are never substitutes.
 - Missing bold, italic or underline becomes underline, or else bold. Missing strikethrough becomes dim, and missing dim is dropped.
 - A distinct role is also kept from looking like ordinary text when it isn't nested, unless its style is only dim, gray or empty. If that can't be done, it isn't a collision.
 - Roles whose marker is off choose their styles first. The search is greedy, so with overlapping groups it may report a collision that another choice would avoid.
 - A marker has to be visible on both sides. It's ordinary text, so user text can imitate one.
-- A nested role doesn't inherit a color that would hide its text.
+- A nested role doesn't inherit a color, or dim, that would hide its text.
 - Marks that reorder text, and the line and paragraph separators, count as control characters. A backslash isn't escaped.
 - A line break never has a background color, which would fill the next line on many terminals.
 - The innermost link wins. A link with no label shows its URL, one with no URL is just its label, and a URL isn't repeated after a label that equals it.

@@ -18,6 +18,8 @@ const min_colorful_chroma = 70
 const max_gray_chroma = 20
 
 pub fn Shade.of(rgb: Rgb) -> Shade {
+  claim never panics
+
   (lightness, a, b) = colors.rgb(u8(rgb >> 16), u8.wrap(rgb >> 8), u8.wrap(rgb)).to_oklab()
   Shade { lightness: coordinate(on_screen(lightness)), a: coordinate(a), b: coordinate(b) }
 }
@@ -31,9 +33,8 @@ fn on_screen(lightness: F64) -> F64 {
   (scaled - k1 + ((scaled - k1).powi(2) + 4.0 * k2 * scaled).sqrt()) / 2.0
 }
 
-fn coordinate(value: F64) -> Coordinate {
-  (value * 1000.0).round().to_int(-1000, 1000) else panic("sRGB lies within Oklab's unit cube")
-}
+// sRGB lies within Oklab's unit cube, so nothing is clamped.
+fn coordinate(value: F64) -> Coordinate { (value * 1000.0).round().to_int_clamped(-1000, 1000) }
 
 pub fn Shade.squared_distance(self, other: Shade) -> Int {
   square(@lightness - other.lightness) + square(@a - other.a) + square(@b - other.b)

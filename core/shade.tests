@@ -14,6 +14,13 @@ test "black and white are a thousand apart" {
   expect Shade.of(0xffffff) == Shade { lightness: 1000, a: 0, b: 0 }
 }
 
+// The a and b are the published ones, and the lightness is that after the toe.
+test "the primaries are where Oklab puts them" {
+  expect Shade.of(0xff0000) == Shade { lightness: 568, a: 225, b: 126 }
+  expect Shade.of(0x00ff00) == Shade { lightness: 845, a: -234, b: 179 }
+  expect Shade.of(0x0000ff) == Shade { lightness: 367, a: -32, b: -312 }
+}
+
 test "every color has a shade, and can be read on black or on white" (rgb: Rgb) {
   shade = Shade.of(rgb)
   expect shade.is_legible_on(Shade.of(0x000000)) or shade.is_legible_on(Shade.of(0xffffff))

@@ -1,5 +1,6 @@
 // Styles, and how one nests inside another.
 import ./abilities { Color, Terminal }
+import ./shade { Shade }
 
 // Terminals disagree about text that's both bold and dim, so it can only be one of them.
 pub type Weight = normal | bold | dim
@@ -34,8 +35,28 @@ internal fn Look.is_supported(self, terminal: Terminal) -> Bool {
     and (not @strikethrough or terminal.strikethrough)
 }
 
+// The color that the text is drawn in.
+internal fn Look.ink(self, terminal: Terminal) -> Shade {
+  match @weight {
+    :normal => terminal.shade(@foreground, :foreground)
+    :bold => terminal.bold_shade(@foreground)
+    :dim => terminal.shade(@foreground, :foreground).faded(@paper(terminal))
+  }
+}
+
+// The color that it's drawn on.
+internal fn Look.paper(self, terminal: Terminal) -> Shade {
+  terminal.shade(@background, :background)
+}
+
+// Whether the text can be read. The terminal's defaults are trusted, unless they're dimmed.
 internal fn Look.is_legible(self, terminal: Terminal) -> Bool {
+  claim if result and (@foreground != :default or @background != :default or @weight == :dim) {
+    @ink(terminal).squared_distance(@paper(terminal)) >= 150 * 150
+  }
+
   terminal.is_legible(@foreground, @background)
+    and (@weight != :dim or @ink(terminal).is_legible_on(@paper(terminal)))
 }
 
 // Whether the look has all that the style asks for.
@@ -52,7 +73,8 @@ internal spec fn Look.follows(self, style: Style) -> Bool {
 internal fn Style.alone(self) -> Look { @over(Look {}) }
 
 // The style's look when it's nested in `outer`. If inheriting a color would hide the text, as with
-// red text on an outer role's red background, it keeps the colors that it has alone.
+// red text on an outer role's red background, it keeps the colors that it has alone. Nor does it
+// inherit dim if that would hide the text.
 internal fn Style.inside(self, outer: Look, terminal: Terminal) -> Look {
   claim result.follows(self)
   claim if @alone().is_legible(terminal) { result.is_legible(terminal) }
@@ -60,11 +82,16 @@ internal fn Style.inside(self, outer: Look, terminal: Terminal) -> Look {
     result.is_supported(terminal)
   }
 
-  look = @over(outer)
+  var look = @over(outer)
   own = @alone()
   inherits_color = look.foreground != own.foreground or look.background != own.background
-  if not inherits_color or look.is_legible(terminal) { return look }
-  Look { ..look, foreground: own.foreground, background: own.background }
+  if inherits_color and not Look { ..look, weight: own.weight }.is_legible(terminal) {
+    look = Look { ..look, foreground: own.foreground, background: own.background }
+  }
+
+  inherits_dim = look.weight == :dim and own.weight != :dim
+  if inherits_dim and not look.is_legible(terminal) { look.weight = :normal }
+  look
 }
 
 fn Style.over(self, outer: Look) -> Look {

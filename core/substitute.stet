@@ -1,6 +1,6 @@
 // Finds the nearest style that a terminal supports.
 import ./abilities { Color, Terminal }
-import ./style { Style, Weight }
+import ./style { Look, Style, Weight }
 
 // Whether the terminal can show the style, and a reader can read it.
 pub fn is_usable(style: Style, terminal: Terminal) -> Bool {
@@ -11,8 +11,17 @@ pub fn nearest_style(wanted: Style, terminal: Terminal) -> Style {
   claim is_usable(result, terminal)
   claim if is_usable(wanted, terminal) { result == wanted }
 
-  (foreground, background) = nearest_pair(wanted, terminal)
-  Style { ..nearest_emphasis(wanted, terminal), foreground, background }
+  // Dim is given up before the colors are, if no color can be read with it.
+  style = nearest_emphasis(wanted, terminal)
+  if with_nearest_colors(style, terminal) is some(colored) { return colored }
+  if with_nearest_colors(undimmed(style), terminal) is some(colored) { return colored }
+
+  colorless = Style { ..style, foreground: none, background: none }
+  if colorless.alone().is_legible(terminal) { colorless } else { undimmed(colorless) }
+}
+
+fn undimmed(style: Style) -> Style {
+  if style.weight == :dim { Style { ..style, weight: none } } else { style }
 }
 
 // What's added to a style that's taken, in the order that it's tried. Taking emphasis away comes
@@ -32,7 +41,7 @@ pub fn alternatives(wanted: Style, terminal: Terminal) -> List<Style> {
   claim every style in result { is_usable(style, terminal) }
 
   nearest = nearest_style(wanted, terminal)
-  recolored = close_colors(wanted, nearest.alone().background, terminal)
+  recolored = close_colors(wanted, nearest.alone(), terminal)
     .map(color => Style { ..nearest, foreground: color })
   bases = [nearest] + recolored
 
@@ -54,9 +63,9 @@ pub fn alternatives(wanted: Style, terminal: Terminal) -> List<Style> {
 
 // The text colors that are at most half as far again as the nearest, as red and yellow both are
 // from orange. One that's further off would change the role's meaning.
-fn close_colors(wanted: Style, background: Color, terminal: Terminal) -> List<Color> {
+fn close_colors(wanted: Style, look: Look, terminal: Terminal) -> List<Color> {
   color = wanted.foreground else return []
-  candidates = legible_colors(color, background, terminal)
+  candidates = legible_colors(Look { ..look, foreground: color }, terminal)
   nearest = candidates.first() else return []
   target = terminal.shade(color, :foreground)
   least = terminal.shade(nearest, :foreground).squared_distance(target)
@@ -66,20 +75,41 @@ fn close_colors(wanted: Style, background: Color, terminal: Terminal) -> List<Co
   })
 }
 
-// The background gets its nearest color, and the text the nearest that can be read on that. Both
-// are left out if there's no such pair.
-fn nearest_pair(wanted: Style, terminal: Terminal) -> (Color?, Color?) {
-  behind =
-    terminal.nearest_colors(wanted.background else :default, :background).first() else :default
-  foreground = legible_colors(wanted.foreground else :default, behind, terminal).first()
-    else return (none, none)
+// The background gets its nearest color, and the text the nearest that can be read on that. Returns
+// none if there's no such pair.
+fn with_nearest_colors(style: Style, terminal: Terminal) -> Style? {
+  claim if result is some(colored) {
+    colored.alone().is_legible(terminal)
+      and terminal.has_color(colored.alone().foreground)
+      and terminal.has_color(colored.alone().background)
+      and colored
+        == Style { ..style, foreground: colored.foreground, background: colored.background }
+  }
 
-  (unless_inherited(foreground, wanted.foreground), unless_inherited(behind, wanted.background))
+  claim if is_usable(style, terminal) { result == style }
+
+  wanted = style.alone()
+  background = terminal.nearest_colors(wanted.background, :background).first() else :default
+  foreground = try legible_colors(Look { ..wanted, background }, terminal).first()
+  Style {
+    ..style,
+    foreground: unless_inherited(foreground, style.foreground),
+    background: unless_inherited(background, style.background),
+  }
 }
 
-fn legible_colors(wanted: Color, background: Color, terminal: Terminal) -> List<Color> {
-  terminal.nearest_colors(wanted, :foreground)
-    .filter(color => terminal.is_legible(color, background))
+// The text colors that could stand in for the look's, best first.
+fn legible_colors(look: Look, terminal: Terminal) -> List<Color> {
+  claim every foreground in result {
+    terminal.has_color(foreground) and Look { ..look, foreground }.is_legible(terminal)
+  }
+
+  claim if terminal.has_color(look.foreground) and look.is_legible(terminal) {
+    result.first() == look.foreground
+  }
+
+  terminal.nearest_colors(look.foreground, :foreground)
+    .filter(foreground => Look { ..look, foreground }.is_legible(terminal))
 }
 
 fn unless_inherited(color: Color, wanted: Color?) -> Color? {

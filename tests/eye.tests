@@ -1,0 +1,75 @@
+// The measures in NOTES.md, worked out in floats from the published formulas for sRGB and Oklab. It
+// shares no code with the package.
+import termstyle { Terminal }
+import ./screen { Paint }
+
+// The package rounds each coordinate to a thousandth, and again when it fades one.
+const rounding = 0.004
+
+// Whether the text is 0.15 from its background. The terminal's own defaults are taken to be.
+pub fn can_read(paint: Paint, terminal: Terminal) -> Bool {
+  if paint.foreground.is_empty() and paint.background.is_empty() and not paint.dim { return true }
+  distance(ink(paint, terminal), paper(paint, terminal)) >= 0.15 - rounding
+}
+
+fn distance(a: [F64; 3], b: [F64; 3]) -> F64 {
+  ((a[0] - b[0]).powi(2) + (a[1] - b[1]).powi(2) + (a[2] - b[2]).powi(2)).sqrt()
+}
+
+fn paper(paint: Paint, terminal: Terminal) -> [F64; 3] {
+  oklab(channels(paint.background, terminal.background, terminal))
+}
+
+fn ink(paint: Paint, terminal: Terminal) -> [F64; 3] {
+  color: List<Int> = match paint.foreground {
+    [n] if n < 8 and paint.bold and terminal.bold_brightens => [n + 8]
+    else => paint.foreground
+  }
+
+  full = oklab(channels(color, terminal.foreground, terminal))
+  if not paint.dim { return full }
+  behind = paper(paint, terminal)
+  [
+    0.6 * full[0] + 0.4 * behind[0],
+    0.6 * full[1] + 0.4 * behind[1],
+    0.6 * full[2] + 0.4 * behind[2],
+  ]
+}
+
+fn channels(color: [Int], default: Int, terminal: Terminal) -> List<Int> {
+  match color {
+    [] => split(default)
+    [n] if n < 16 => split(terminal.named_colors[n])
+    [n] if n >= 232 => List.filled(3, 8 + 10 * (n - 232))
+    [n] => [(n - 16) / 36, (n - 16) / 6 % 6, (n - 16) % 6].map(cube_level)
+    else => copy color
+  }
+}
+
+fn split(rgb: Int) -> List<Int> { [rgb / 65536, rgb / 256 % 256, rgb % 256] }
+
+fn cube_level(step: Int) -> Int {
+  if step == 0 { 0 } else { 55 + 40 * step }
+}
+
+fn oklab(rgb: [Int]) -> [F64; 3] {
+  (r, g, b) = (linear(rgb[0]), linear(rgb[1]), linear(rgb[2]))
+  l = (0.4122214708 * r + 0.5363325363 * g + 0.0514459929 * b).cbrt()
+  m = (0.2119034982 * r + 0.6806995451 * g + 0.1073969566 * b).cbrt()
+  s = (0.0883024619 * r + 0.2817188376 * g + 0.6299787005 * b).cbrt()
+  [
+    toe(0.2104542553 * l + 0.7936177850 * m - 0.0040720468 * s),
+    1.9779984951 * l - 2.4285922050 * m + 0.4505937099 * s,
+    0.0259040371 * l + 0.7827717662 * m - 0.8086757660 * s,
+  ]
+}
+
+fn linear(channel: Int) -> F64 {
+  x = F64(channel) / 255.0
+  if x <= 0.04045 { x / 12.92 } else { ((x + 0.055) / 1.055).pow(2.4) }
+}
+
+fn toe(lightness: F64) -> F64 {
+  x = lightness * 1.206 / 1.03
+  0.5 * (x - 0.206 + ((x - 0.206) * (x - 0.206) + 0.12 * x).sqrt())
+}

@@ -1,0 +1,116 @@
+// Judges the colors that reach the screen by the measures in NOTES.md.
+import random { Rng }
+import termstyle { Color, ColorDepth, Role, Sheet, Span, Style, Terminal, Theme }
+import ./eye { can_read }
+import ./screen { Paint, display }
+
+// The paint of an x that's nested in these roles, outermost first.
+fn paint_of(names: [Text], sheet: Sheet, terminal: Terminal) -> Paint {
+  var spans: List<Span> = [:text("x")]
+  for name in reverse names { spans = [:role(name, take spans)] }
+
+  display(sheet.render(spans), terminal).first_where(cell => cell.char == 'x')?.paint
+    else panic("the x is lost")
+}
+
+// Every paint that a role has, alone or up to two deep in other roles.
+fn paints_of(name: Str, theme: Theme, sheet: Sheet, terminal: Terminal) -> List<Paint> {
+  var paints: List<Paint> = [paint_of([name], sheet, terminal)]
+  for outer in theme.roles {
+    paints.push_unique(paint_of([outer.name, name], sheet, terminal))
+    for middle in theme.roles {
+      paints.push_unique(paint_of([outer.name, middle.name, name], sheet, terminal))
+    }
+  }
+
+  paints
+}
+
+// Roles named a, b, c and so on, which have no markers.
+fn theme_of(styles: [Style], distinct: [Text] = []) -> Theme {
+  var roles = List<Role>()
+  for at, style in styles {
+    roles.push(Role { name: "{Char(u8(0x61 + at))}", style, marker: :off })
+  }
+
+  Theme { roles, distinct: [copy distinct] }
+}
+
+fn expect_readable(theme: Theme, terminal: Terminal) {
+  sheet = Sheet.new_lossy(theme, terminal)
+  for role in theme.roles {
+    for paint in paints_of(role.name, theme, sheet, terminal) { expect can_read(paint, terminal) }
+  }
+}
+
+// Generated numbers are mostly small, and so mostly black. These are spread evenly.
+fn any_rgb(edit rng: Rng) -> u32 { u32(rng.below(0x1000000)) }
+
+fn any_color(edit rng: Rng) -> Color? {
+  match rng.below(6) {
+    0 => :palette(u8(rng.below(16)))
+    1 => :palette(u8(rng.below(256)))
+    2 => :rgb(any_rgb(edit rng))
+    3 => :rgb(u32(rng.below(256)) * 0x010101)
+    else => none
+  }
+}
+
+fn any_style(edit rng: Rng) -> Style {
+  Style {
+    foreground: any_color(edit rng),
+    background: if rng.below(2) == 0 { any_color(edit rng) } else { none },
+    weight: match rng.below(6) {
+      0 => :bold
+      1 | 2 => :dim
+      else => none
+    },
+    strikethrough: if rng.below(8) == 0 { true } else { none },
+  }
+}
+
+fn any_terminal(edit rng: Rng) -> Terminal {
+  var terminal = Terminal {
+    colors: ColorDepth.all[rng.below(5)],
+    bold: rng.below(2) == 0,
+    dim: rng.below(4) > 0,
+    bold_brightens: rng.below(2) == 0,
+  }
+
+  if rng.below(2) == 0 {
+    terminal.foreground = any_rgb(edit rng)
+    terminal.background = any_rgb(edit rng)
+    for edit named in terminal.named_colors { named = any_rgb(edit rng) }
+  }
+
+  terminal
+}
+
+const dimming = Terminal { colors: :ansi256, bold: true, dim: true }
+
+test "dim text gets a color that can still be read when it's dim" {
+  theme = theme_of([Style { foreground: :rgb(0x101010), weight: :dim }])
+  expect paint_of(["a"], Sheet.new(theme, dimming), dimming)
+    == Paint { foreground: [237], dim: true }
+  expect_readable(theme, dimming)
+}
+
+test "so does text that's dim in place of being struck through" {
+  expect_readable(theme_of([Style { foreground: :palette(235), strikethrough: true }]), dimming)
+}
+
+test "dim isn't inherited by text that it would hide" {
+  theme = theme_of([Style { weight: :dim }, Style { foreground: :palette(236) }])
+  expect paint_of(["a", "b"], Sheet.new(theme, dimming), dimming) == Paint { foreground: [236] }
+}
+
+test "dim is dropped where no color could be read with it" {
+  murky = Terminal { dim: true, foreground: 0x333333 }
+  expect paint_of(["a"], Sheet.new(theme_of([Style { weight: :dim }]), murky), murky) == Paint {}
+}
+
+test "text can be read, whatever the theme, the terminal and the nesting" (seed: u64) {
+  var rng = random.new(seed)
+  styles = List.filled_by(4, _ => any_style(edit rng))
+  expect_readable(theme_of(styles, ["a", "b"]), any_terminal(edit rng))
+}
