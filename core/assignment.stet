@@ -4,12 +4,14 @@ import ./distinction { always_differ, look_different, pin_difference }
 import ./marker { Brackets, markers_differ }
 import ./style { Look, Style }
 import ./substitute { alternatives, is_usable, nearest_style }
+import ./surroundings { Surroundings }
 import ./theme { Role, RolePair, Theme }
 
 pub data Assignment {
   styles: Map<Text, Style>,
   // Only for the roles that need theirs.
   markers: Map<Text, Brackets>,
+  surroundings: Surroundings,
 }
 
 // A role, with what its style has to differ from.
@@ -18,6 +20,7 @@ type Request { role: read Role, rivals: List<Text>, must_stand_out: Bool }
 // The theme has to be valid. This is a greedy search, so `Sheet` checks what it comes up with.
 pub fn assign(theme: Theme, terminal: Terminal) -> Assignment {
   claim all_usable(result.styles, terminal)
+  claim all_allowed(result.styles, result.surroundings, terminal)
 
   var offered = Map<Text, Brackets>()
   for role in theme.roles {
@@ -37,13 +40,15 @@ pub fn assign(theme: Theme, terminal: Terminal) -> Assignment {
     if request.blends_in(styles[request.role.name], terminal) { marked.add(request.role.name) }
   }
 
+  surroundings = Surroundings.of(styles, terminal)
   for pair in theme.distinct_pairs() {
-    invariant all_usable(styles, terminal)
+    invariant all_usable(styles, terminal) and all_allowed(styles, surroundings, terminal)
 
-    (first, second) = pin_difference(styles[pair.first], styles[pair.second], terminal)
+    (first, second) =
+      pin_difference(styles[pair.first], styles[pair.second], surroundings, terminal)
     styles[pair.first] = first
     styles[pair.second] = second
-    if not always_differ(first, second, terminal)
+    if not always_differ(first, second, surroundings, terminal)
         and markers_differ(pair.first, pair.second, offered) {
       marked.add(pair.first)
       marked.add(pair.second)
@@ -51,18 +56,28 @@ pub fn assign(theme: Theme, terminal: Terminal) -> Assignment {
   }
 
   offered.retain((name, _) => marked.has(name))
-  Assignment { styles, markers: offered }
+  Assignment { styles, markers: offered, surroundings }
 }
 
 // Whether the two roles look different wherever they're used.
 pub fn Assignment.keeps_apart(self, pair: RolePair, terminal: Terminal) -> Bool {
   first = @styles.get(pair.first) else return false
   second = @styles.get(pair.second) else return false
-  markers_differ(pair.first, pair.second, @markers) or always_differ(first, second, terminal)
+  markers_differ(pair.first, pair.second, @markers)
+    or always_differ(first, second, @surroundings, terminal)
 }
 
 pub spec fn all_usable(styles: Map<Text, Style>, terminal: Terminal) -> Bool {
   every _, style in styles { is_usable(style, terminal) }
+}
+
+pub spec fn all_allowed(
+  styles: Map<Text, Style>,
+  around: Surroundings,
+  terminal: Terminal,
+) -> Bool {
+  around.allow(Look {}, terminal)
+    and every _, style in styles { around.allow(style.alone(), terminal) }
 }
 
 // Nearest styles are given out first, so that one role's fallback doesn't displace another role.

@@ -1,7 +1,12 @@
+import ./shade { Shade }
 import ./substitute { nearest_style }
 
 const terminal = Terminal { colors: :true_color, bold: true, dim: true, underline: true }
 const red = Style { foreground: :palette(1) }
+
+const on_black = Surroundings { may_be_dim: true, backgrounds: ShadeRange.of(Shade.of(0x000000)) }
+
+fn pin(a: Style, b: Style) -> (Style, Style) { pin_difference(a, b, on_black, terminal) }
 
 fn differ(a: Look, b: Look) -> Bool { look_different(a, b, terminal) }
 
@@ -17,6 +22,11 @@ test differ {
   Look { weight: :dim }, Look { foreground: :palette(8) }              => false
 }
 
+test "dim gray on red is like a muted red on red" {
+  muted = Look { foreground: :palette(131), background: :palette(9) }
+  expect not differ(muted, Look { ..muted, foreground: :palette(8), weight: :dim })
+}
+
 test "red and bright red are alike in bold, unless bold leaves colors alone" {
   a = Look { foreground: :palette(1), weight: :bold }
   b = Look { foreground: :palette(9), weight: :bold }
@@ -26,24 +36,27 @@ test "red and bright red are alike in bold, unless bold leaves colors alone" {
 
 test "styles with different colors go on inheriting everything else" {
   cyan = Style { foreground: :palette(6) }
-  expect pin_difference(red, cyan, terminal) == (red, cyan)
+  expect pin(red, cyan) == (red, cyan)
 }
 
 test "a style doesn't inherit what would make it look like the other" {
   bold_red = Style { ..red, weight: :bold }
-  expect pin_difference(red, bold_red, terminal) == (Style { ..red, weight: :normal }, bold_red)
-  expect pin_difference(red, Style {}, terminal) == (red, Style { foreground: :default })
+  expect pin(red, bold_red) == (Style { ..red, weight: :normal }, bold_red)
+  expect pin(red, Style {}) == (red, Style { foreground: :default })
 
-  (a, b) = pin_difference(red, Style { foreground: :palette(9) }, terminal)
+  (a, b) = pin(red, Style { foreground: :palette(9) })
   expect a.weight == :normal and b.weight == :normal
 }
 
 test "styles can be kept apart exactly if they look different alone" (
-  wanted: [Style; 2],
+  wanted: [Style; 3],
   any_terminal: Terminal,
 ) {
   a = nearest_style(wanted[0], any_terminal)
   b = nearest_style(wanted[1], any_terminal)
-  (x, y) = pin_difference(a, b, any_terminal)
-  expect always_differ(x, y, any_terminal) == look_different(a.alone(), b.alone(), any_terminal)
+  outer = nearest_style(wanted[2], any_terminal)
+  around = Surroundings.of(Map.of_pairs([("a", a), ("b", b), ("outer", outer)]), any_terminal)
+  (x, y) = pin_difference(a, b, around, any_terminal)
+  expect always_differ(x, y, around, any_terminal)
+    == look_different(a.alone(), b.alone(), any_terminal)
 }

@@ -1,28 +1,41 @@
 // A law that spans several of the package's functions. This file is only here for its proof.
 import ./abilities { Terminal }
-import ./assignment { Assignment, all_usable }
+import ./assignment { Assignment, all_allowed, all_usable }
 import ./distinction { look_different }
 import ./marker { markers_differ }
 import ./style { Look }
 import ./theme { RolePair }
 
+// The look of text that's nested in these roles, outermost first.
+spec fn look_within(roles: [Text], assignment: Assignment, terminal: Terminal) -> Look {
+  claim if all_usable(assignment.styles, terminal) { result.is_supported(terminal) }
+  claim if all_allowed(assignment.styles, assignment.surroundings, terminal) {
+    assignment.surroundings.allow(result, terminal)
+  }
+
+  name = roles.last() else return Look {}
+  outer = look_within(roles[..roles.size - 1], assignment, terminal)
+  style = assignment.styles.get(name) else return outer
+  style.inside(outer, terminal)
+}
+
 // What it means to a reader that a sheet keeps two roles apart: whatever each of them is nested in,
 // they have different looks or different markers.
-pub fn differ_when_nested(
+pub proof fn differ_when_nested(
   assignment: Assignment,
   pair: RolePair,
   terminal: Terminal,
-  around_first: Look,
-  around_second: Look,
-) -> Bool {
-  proved require all_usable(assignment.styles, terminal)
-  proved require around_first.is_supported(terminal) and around_second.is_supported(terminal)
+  around_first: [Text],
+  around_second: [Text],
+) {
+  require all_usable(assignment.styles, terminal)
+  require all_allowed(assignment.styles, assignment.surroundings, terminal)
   require assignment.keeps_apart(pair, terminal)
 
-  claim result
-
-  first = assignment.styles[pair.first].inside(around_first, terminal)
-  second = assignment.styles[pair.second].inside(around_second, terminal)
-  markers_differ(pair.first, pair.second, assignment.markers)
-    or look_different(first, second, terminal)
+  claim markers_differ(pair.first, pair.second, assignment.markers)
+    or look_different(
+      look_within(around_first + [pair.first], assignment, terminal),
+      look_within(around_second + [pair.second], assignment, terminal),
+      terminal,
+    )
 }

@@ -70,4 +70,78 @@ pub fn Shade.differs_in_kind(self, other: Shade) -> Bool {
 fn Shade.is_colorful(self) -> Bool { square(@a) + square(@b) >= square(min_colorful_chroma) }
 pub fn Shade.is_gray(self) -> Bool { square(@a) + square(@b) <= square(max_gray_chroma) }
 
+// All the shades whose coordinates lie between those of two corners.
+pub data ShadeRange { least: Shade, most: Shade }
+
+pub fn ShadeRange.of(shade: Shade) -> ShadeRange { ShadeRange { least: shade, most: shade } }
+
+pub spec fn ShadeRange.has(self, shade: Shade) -> Bool {
+  @least.lightness <= shade.lightness <= @most.lightness
+    and @least.a <= shade.a <= @most.a
+    and @least.b <= shade.b <= @most.b
+}
+
+pub fn ShadeRange.including(self, shade: Shade) -> ShadeRange {
+  ShadeRange {
+    least: Shade {
+      lightness: min(@least.lightness, shade.lightness),
+      a: min(@least.a, shade.a),
+      b: min(@least.b, shade.b),
+    },
+    most: Shade {
+      lightness: max(@most.lightness, shade.lightness),
+      a: max(@most.a, shade.a),
+      b: max(@most.b, shade.b),
+    },
+  }
+}
+
+// How the color may be drawn when it's dim on any of these backgrounds.
+pub fn Shade.faded_on_any(self, backgrounds: ShadeRange) -> ShadeRange {
+  claim every background: Shade {
+    if backgrounds.has(background) { result.has(@faded(background)) }
+  }
+
+  ShadeRange { least: @faded(backgrounds.least), most: @faded(backgrounds.most) }
+}
+
+// Whether each shade in one range differs from each in the other.
+pub fn ShadeRange.differs_from(self, other: ShadeRange) -> Bool {
+  claim if result {
+    every x: Shade {
+      every y: Shade {
+        if @has(x) and other.has(y) { x.differs_from(y) }
+      }
+    }
+  }
+
+  claim if @least == @most and other.least == other.most {
+    result == @least.differs_from(other.least)
+  }
+
+  lightness = gap(@least.lightness - other.most.lightness, other.least.lightness - @most.lightness)
+  a = gap(@least.a - other.most.a, other.least.a - @most.a)
+  b = gap(@least.b - other.most.b, other.least.b - @most.b)
+  prove every x: Shade {
+    every y: Shade {
+      if @has(x) and other.has(y) {
+        square(lightness) + square(a) + square(b) <= x.squared_distance(y)
+      }
+    }
+  } by {
+    squares_grow(lightness, x.lightness - y.lightness)
+    squares_grow(a, x.a - y.a)
+    squares_grow(b, x.b - y.b)
+  }
+
+  square(lightness) + square(a) + square(b) >= square(min_difference)
+}
+
+// The space between two intervals, given how far each lies above the other.
+fn gap(above: Int, below: Int) -> Int { max(0, max(above, below)) }
+
+proof fn squares_grow(small: Int, large: Int) {
+  claim if 0 <= small and (small <= large or small <= -large) { small * small <= large * large }
+}
+
 fn square(n: Int) -> Int { n * n }

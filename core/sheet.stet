@@ -1,6 +1,6 @@
 // A theme that has been fitted to a terminal.
 import ./abilities { Terminal }
-import ./assignment { Assignment, all_usable, assign }
+import ./assignment { Assignment, all_allowed, all_usable, assign }
 import ./commands { spell }
 import ./layout { Span, lay_out }
 import ./theme { RoleError, RolePair, Theme, quoted }
@@ -12,6 +12,7 @@ pub type Sheet {
   pub readonly collisions: List<RolePair>,
 }
   claim all_usable(@assignment.styles, @terminal)
+  claim all_allowed(@assignment.styles, @assignment.surroundings, @terminal)
 
 // Some roles that were marked as distinct couldn't be kept apart on this terminal.
 pub data Collision { pairs: List<RolePair> }

@@ -77,6 +77,8 @@ internal fn Style.alone(self) -> Look { @over(Look {}) }
 // inherit dim if that would hide the text.
 internal fn Style.inside(self, outer: Look, terminal: Terminal) -> Look {
   claim result.follows(self)
+  claim result.background == outer.background or result.background == @alone().background
+  claim result.weight == outer.weight or result.weight == @alone().weight
   claim if @alone().is_legible(terminal) { result.is_legible(terminal) }
   claim if @alone().is_supported(terminal) and outer.is_supported(terminal) {
     result.is_supported(terminal)

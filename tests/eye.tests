@@ -12,6 +12,14 @@ pub fn can_read(paint: Paint, terminal: Terminal) -> Bool {
   distance(ink(paint, terminal), paper(paint, terminal)) >= 0.15 - rounding
 }
 
+// Whether the two differ in emphasis, or are 0.07 apart in their text or their background.
+pub fn can_tell_apart(a: Paint, b: Paint, terminal: Terminal) -> Bool {
+  (a.bold, a.italic, a.underline, a.strikethrough)
+      != (b.bold, b.italic, b.underline, b.strikethrough)
+    or distance(ink(a, terminal), ink(b, terminal)) >= 0.07 - rounding
+    or distance(paper(a, terminal), paper(b, terminal)) >= 0.07 - rounding
+}
+
 fn distance(a: [F64; 3], b: [F64; 3]) -> F64 {
   ((a[0] - b[0]).powi(2) + (a[1] - b[1]).powi(2) + (a[2] - b[2]).powi(2)).sqrt()
 }

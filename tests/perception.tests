@@ -1,7 +1,7 @@
 // Judges the colors that reach the screen by the measures in NOTES.md.
 import random { Rng }
-import termstyle { Color, ColorDepth, Role, Sheet, Span, Style, Terminal, Theme }
-import ./eye { can_read }
+import termstyle { Color, ColorDepth, Role, RolePair, Sheet, Span, Style, Terminal, Theme }
+import ./eye { can_read, can_tell_apart }
 import ./screen { Paint, display }
 
 // The paint of an x that's nested in these roles, outermost first.
@@ -40,6 +40,18 @@ fn expect_readable(theme: Theme, terminal: Terminal) {
   sheet = Sheet.new_lossy(theme, terminal)
   for role in theme.roles {
     for paint in paints_of(role.name, theme, sheet, terminal) { expect can_read(paint, terminal) }
+  }
+}
+
+fn expect_apart_or_reported(theme: Theme, terminal: Terminal) {
+  sheet = Sheet.new_lossy(theme, terminal)
+  names = theme.distinct[0]
+  paints = names.map(name => paints_of(name, theme, sheet, terminal))
+  for i, first in names {
+    for j in i + 1..names.size {
+      expect sheet.collisions.has(RolePair { first, second: names[j] })
+        or paints[i].all(a => paints[j].all(b => can_tell_apart(a, b, terminal)))
+    }
   }
 }
 
@@ -113,4 +125,59 @@ test "text can be read, whatever the theme, the terminal and the nesting" (seed:
   var rng = random.new(seed)
   styles = List.filled_by(4, _ => any_style(edit rng))
   expect_readable(theme_of(styles, ["a", "b"]), any_terminal(edit rng))
+}
+
+const no_emphasis_to_add = Terminal { colors: :ansi256, dim: true }
+
+test "dim text fades toward its own background" {
+  muted = Style { foreground: :palette(131), background: :palette(9) }
+  dim_gray = Style { foreground: :palette(8), background: :palette(9), weight: :dim }
+  theme = theme_of([muted, dim_gray], ["a", "b"])
+  expect_apart_or_reported(theme, each(dimming, no_emphasis_to_add))
+  expect Sheet.new(theme, dimming) succeeds
+}
+
+test "and toward one that it inherits" {
+  muted = Style { foreground: :palette(131) }
+  gray = Style { foreground: :palette(8), weight: each(none, :dim) }
+  theme =
+    theme_of([muted, gray, Style { background: :palette(9) }, Style { weight: :dim }], ["a", "b"])
+  expect_apart_or_reported(theme, no_emphasis_to_add)
+  expect Sheet.new(theme, no_emphasis_to_add) succeeds
+}
+
+test "distinct roles still inherit what can't make them look alike" {
+  red = Style { foreground: termstyle.red }
+  cyan = Style { foreground: termstyle.cyan }
+  theme = theme_of([red, cyan, Style { background: :palette(17), weight: :dim }], ["a", "b"])
+  expect paint_of(["c", "b"], Sheet.new(theme, dimming), dimming)
+    == Paint { foreground: [6], background: [17], dim: true }
+}
+
+test "distinct roles can be told apart, whatever the theme, the terminal and the nesting" (
+  seed: u64,
+) {
+  var rng = random.new(seed)
+  styles = List.filled_by(5, _ => any_style(edit rng))
+  expect_apart_or_reported(theme_of(styles, ["a", "b", "c", "d"]), any_terminal(edit rng))
+}
+
+// Colors that are picked at random seldom meet, so here one lies about where the other fades to.
+test "a role isn't dimmed into its rival" (seed: u64) {
+  var rng = random.new(seed)
+  (text, behind) = (any_rgb(edit rng), any_rgb(edit rng))
+  between = [0x10000, 0x100, 1].sum(unit => {
+    (3 * (Int(text) / unit % 256) + 2 * (Int(behind) / unit % 256)) / 5 * unit
+  })
+
+  styles = [
+    Style { foreground: :rgb(text), weight: if rng.below(2) == 0 { :dim } else { none } },
+    Style { foreground: :rgb(u32(between)) },
+    Style { background: :rgb(behind) },
+    Style { weight: :dim },
+  ]
+  expect_apart_or_reported(theme_of(styles, ["a", "b"]), Terminal {
+    colors: :true_color,
+    dim: true,
+  })
 }
