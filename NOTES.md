@@ -4,6 +4,7 @@
 - **Is a line feed or a tab in user text a control character?** Taken as yes, since a line feed lets a file name forge a line of output. Both are shown as escapes, and the author asks for a line break separately.
 - **Whose look does nested text have?** Taken as its innermost role's. So a path in a warning may look like a path in an error, and a role that isn't marked as distinct may look like any other.
 - **How alike is "identical"?** Taken as "too close for a reader to tell", so #ff0000 and #fe0000 collide.
+- **Do markers have to show where each role ends?** Taken as no: they only have to differ where they meet a role's content. A marker that opens with what a marker closes with can still be misread, as `'a'b'c'` may be two quoted pieces or one inside another. Refusing those would rule out quotes as markers.
 
 ## Rules that must always hold
 1. My terminal is never sent a color, an emphasis or a link that it didn't declare.
@@ -21,6 +22,7 @@
 - A distinct role is also kept from looking like ordinary text when it isn't nested, unless its style is only dim, gray or empty. If that can't be done, it isn't a collision.
 - Roles whose marker is off choose their styles first. The search is greedy, so with overlapping groups it may report a collision that another choice would avoid.
 - A marker has to be visible on both sides. It's ordinary text, so user text can imitate one.
+- Two markers are alike if text around them could make them read the same: one's opening ends with the other's, and one's closing starts with the other's. So `*x*` is like `**x**`, but not like `*_x_*`.
 - A nested role doesn't inherit a color, or dim, that would hide its text.
 - Marks that reorder text, and the line and paragraph separators, count as control characters. A backslash isn't escaped.
 - A line break never has a background color, which would fill the next line on many terminals.

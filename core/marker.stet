@@ -27,7 +27,11 @@ internal fn Marker.brackets(self, role_name: Str, ascii_only: Bool) -> Brackets?
 }
 
 fn Brackets.new(open: Str, close: Str, ascii_only: Bool) -> Brackets {
-  Brackets { open, close, seen: (seen(open, ascii_only), seen(close, ascii_only)) }
+  Brackets {
+    open: SafeText.of(open, ascii_only).text,
+    close: SafeText.of(close, ascii_only).text,
+    seen: (seen(open, ascii_only), seen(close, ascii_only)),
+  }
 }
 
 // Whether the roles' markers tell them apart. Both need one, since a role without a marker would be
@@ -37,12 +41,42 @@ pub fn markers_differ(a: Str, b: Str, markers: Map<Text, Brackets>) -> Bool {
     markers.get(a) is some(first) and markers.get(b) is some(second) and first != second
   }
 
-  markers.get(a) is some(first) and markers.get(b) is some(second) and first.seen != second.seen
+  claim if result {
+    markers.get(a) is some(first)
+      and markers.get(b) is some(second)
+      and never_read_alike(first.open, first.close, second.open, second.close)
+      and never_read_alike(first.seen.0, first.seen.1, second.seen.0, second.seen.1)
+  }
+
+  first = markers.get(a) else return false
+  second = markers.get(b) else return false
+  not may_run_together(first.seen.0, first.seen.1, second.seen.0, second.seen.1)
+    and not may_run_together(first.open, first.close, second.open, second.close)
 }
 
-// What a reader makes out, which is neither spacing nor how a character is encoded.
+// Whatever is written around each of two markers, the text that leads up to their content differs,
+// or else the text that follows it does.
+pub spec fn never_read_alike(open: Str, close: Str, other_open: Str, other_close: Str) -> Bool {
+  (every x: Text {
+    every y: Text { x + open != y + other_open }
+  })
+    or (every x: Text {
+      every y: Text { close + x != other_close + y }
+    })
+}
+
+// Outer roles' markers can add to either side, so that `*` inside `*` reads as `**`.
+fn may_run_together(open: Str, close: Str, other_open: Str, other_close: Str) -> Bool {
+  claim result or never_read_alike(open, close, other_open, other_close)
+
+  (open.ends_with(other_open) or other_open.ends_with(open))
+    and (close.starts_with(other_close) or other_close.starts_with(close))
+}
+
+// What a reader makes out, which is neither spacing nor how a character is encoded. Accents are
+// kept apart from their letters, since one marker's accent could land on another's letter.
 fn seen(text: Str, ascii_only: Bool) -> Text {
-  shown = unicode.nfkc(SafeText.of(text, ascii_only).text)
+  shown = unicode.nfkd(SafeText.of(text, ascii_only).text)
   unicode.words(shown)
     .map(word => {
       Text.from_chars(word.char_list().filter(c => not unicode.is_default_ignorable(c)))

@@ -1,4 +1,4 @@
-import termstyle { Marker, Role, Sheet, Span, Style, Terminal, Theme }
+import termstyle { Marker, Role, RolePair, Sheet, Span, Style, Terminal, Theme }
 
 const red = Style { foreground: termstyle.red }
 
@@ -51,14 +51,67 @@ test "a role that isn't distinct is never marked" {
 }
 
 test collides {
-  :name, :name                                 => false
-  :name, :off                                  => true
-  :name, :around("[a: ", "]")                  => true
-  :around("(", ")"), :around("(", "]")         => false
-  :around("*", "*"), :around("*", "*")         => true
-  :around("*", "*"), :around("* ", "\u{a0}*")  => true
-  :around("*", "*"), :around("*\u{200b}", "*") => true
-  :around("é", "*"), :around("e\u{301}", "*")  => true
+  :name, :name                                        => false
+  :name, :off                                         => true
+  :name, :around("[a: ", "]")                         => true
+  :around("(", ")"), :around("(", "]")                => false
+  :around("*", "*"), :around("*", "*")                => true
+  :around("*", "*"), :around("* ", "\u{a0}*")         => true
+  :around("*", "*"), :around("*\u{200b}", "*")        => true
+  :around("é", "*"), :around("e\u{301}", "*")         => true
+  :around("é", "*"), :around("e\u{200b}\u{301}", "*") => true
+}
+
+test "a marker collides with one that it could be the inner part of" {
+  expect collides(:around("*", "*"), :around("**", "**"))
+  expect collides(:around("<<", ">"), :around("<", ">>"))
+  expect collides(:around("_ * ", "*_"), :around("*", "*"))
+  expect not collides(:around("*_", "_*"), :around("*", "*"))
+  expect not collides(:around("*", "*"), :around("**", "!"))
+}
+
+test "a role shares its style with one whose marker can't run into its own" {
+  markers: List<Marker> = [:around("*", "*"), :name, :around("**", "**")]
+  expect samples(markers, Terminal { colors: :ansi8, bold: true })
+    == "^[31mx^[0m ^[1;31m[b: x]^[0m ^[1;31m**x**^[0m"
+}
+
+// What an x comes out as in this role, alone or up to two deep in the theme's roles.
+fn nested_texts(name: Str, theme: Theme, sheet: Sheet) -> List<Text> {
+  alone: List<Span> = [:role(name, [:text("x")])]
+  var texts: List<Text> = [sheet.render(alone)]
+  for middle in theme.roles {
+    texts.push(sheet.render([:role(middle.name, alone)]))
+    for outer in theme.roles {
+      texts.push(sheet.render([:role(outer.name, [:role(middle.name, alone)])]))
+    }
+  }
+
+  texts
+}
+
+test "two roles collide exactly if some nesting makes their markers read the same" {
+  sides = ["*", "_", "**", "*_", "_*"]
+  a: Marker = :around(sides[each(0..5)], sides[each(0..5)])
+  b: Marker = :around(sides[each(0..5)], sides[each(0..5)])
+
+  // The other roles aren't rivals of these two, but can add a character to either side or to both.
+  var markers: List<Marker> = [a, b]
+  for open in ["*", "_"] {
+    markers += [
+      :around(open, "*"),
+      :around(open, "_"),
+      :around("*{open}", "*"),
+      :around("*", "{open}*"),
+    ]
+  }
+
+  var theme = theme_of(markers)
+  theme.distinct = [["a", "b"], theme.roles[2..].map(role => role.name)]
+  sheet = Sheet.new_lossy(theme, Terminal {})
+  in_a = nested_texts("a", theme, sheet)
+  read_the_same = nested_texts("b", theme, sheet).any(text => in_a.has(text))
+  expect sheet.collisions.has(RolePair { first: "a", second: "b" }) == read_the_same
 }
 
 test "a marker has to be visible on both sides" {
