@@ -24,7 +24,7 @@
 - A marker has to be visible on both sides. It's ordinary text, so user text can imitate one.
 - Two markers are alike if text around them could make them read the same: one's opening ends with the other's, and one's closing starts with the other's. So `*x*` is like `**x**`, but not like `*_x_*`.
 - A nested role doesn't inherit a color, or dim, that would hide its text.
-- Marks that reorder text, and the line and paragraph separators, count as control characters. A backslash isn't escaped.
+- Marks that reorder text, and the line and paragraph separators, count as control characters. So do U+10FE80 to U+10FEFF, which stand for a file name's bytes that aren't UTF-8. A backslash isn't escaped.
 - A line break never has a background color, which would fill the next line on many terminals.
 - The innermost link wins. A link with no label shows its URL, one with no URL is just its label, and a URL isn't repeated after a label that equals it.
 - Spaces, angle brackets, control characters and anything outside ASCII are percent-encoded in a URL. Its scheme isn't checked.

@@ -3,11 +3,23 @@
 // Its field is private, so `SafeText.of` is the only way for text to reach the output.
 pub type SafeText { pub readonly text: Text }
   claim every c in @text.chars { not is_control(c) }
+  claim every byte in @text.bytes { byte >= ' ' and byte != 0x7f }
 
 // The characters that a terminal may act on: C0, DEL and C1, the line and paragraph separators, and
 // the marks that reorder text.
 pub spec fn is_control(c: Char) -> Bool {
   Int(c) is 0..=0x1f | 0x7f..=0x9f | 0x61c | 0x200e | 0x200f | 0x2028..=0x202e | 0x2066..=0x2069
+}
+
+// What text is shown as. Each control character becomes an escape, and the rest is left alone.
+pub spec fn made_safe(text: Str, ascii_only: Bool) -> [u8] {
+  text.chars.remaining().flat_map(c => shown_as(c, ascii_only))
+}
+
+spec fn shown_as(c: Char, ascii_only: Bool) -> [u8] {
+  // These stand for the bytes of a file name that aren't UTF-8.
+  is_stray_byte = Int(c) is 0x10fe80..=0x10feff
+  if is_control(c) or is_stray_byte or (ascii_only and Int(c) > 0x7f) { escape(c) } else { "{c}" }
 }
 
 // Spells out each control character in ASCII, as in `\n` or `\x1b`. With `ascii_only`, it does the
@@ -16,10 +28,15 @@ pub spec fn is_control(c: Char) -> Bool {
 pub fn SafeText.of(text: Str, ascii_only: Bool) -> SafeText {
   spec is_clean = every c in text.chars { not needs_escape(c, ascii_only) }
   claim if is_clean { result.text == text }
+  claim result.text == made_safe(text, ascii_only)
+  claim if ascii_only {
+    every byte in result.text.bytes { byte < 0x80 }
+  }
 
   var shown = ""
   for c in text.chars {
     invariant if is_clean { shown + _rest == text }
+    invariant shown + made_safe(_rest, ascii_only) == made_safe(text, ascii_only)
 
     if needs_escape(c, ascii_only) { shown.add(escape(c)) } else { shown.push_char(c) }
   }
@@ -33,6 +50,8 @@ fn needs_escape(c: Char, ascii_only: Bool) -> Bool {
 
 fn escape(c: Char) -> Text {
   claim every byte in result.bytes { ' ' <= byte <= '~' }
+  claim result.size >= 2 and result[0] == '\\'
+  claim never panics
 
   match c {
     '\t' => `\t`

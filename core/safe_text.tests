@@ -10,6 +10,18 @@ test shown {
   "\u{9b}31m"             => `\u{009b}31m`
   "evil\u{202e}txt.exe"   => `evil\u{202e}txt.exe`
   "a\u{2028}b"            => `a\u{2028}b`
+  "a\u{10feff}"           => `a\u{10feff}`
+}
+
+test "no two characters have the same escape" {
+  var escapes = Set<Text>(), count = 0
+  for code in 0..=0x10ffff {
+    c = Char.of(u32(code)) else continue
+    escapes.add(escape(c))
+    count += 1
+  }
+
+  expect escapes.size == count
 }
 
 test "a terminal without Unicode gets escapes for the rest too" {
