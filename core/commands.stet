@@ -2,7 +2,13 @@
 import ./abilities { Color, Terminal }
 import ./address { Address }
 import ./safe_text { SafeText }
+import ./screen {
+  Codes, Screen, is_text, listed, receives_in_turn, receives_link, receives_numbers, receives_sgr,
+  receives_text,
+}
 import ./style { Look, Weight }
+
+part proofs/commands
 
 // One parameter of an SGR (Select Graphic Rendition) sequence.
 pub type Code =
@@ -52,11 +58,51 @@ pub spec fn Code.is_declared(self, terminal: Terminal) -> Bool {
   }
 }
 
+// Whether the codes never turn bold on while the text is dim, or dim while it's bold.
+pub spec fn never_mix_weights(start: Look, codes: [Code]) -> Bool {
+  last = codes.last() else return true
+  earlier = codes[..codes.size - 1]
+  never_mix_weights(start, earlier)
+    and (last is not :weight(:bold | :dim) or after_codes(start, earlier).weight == :normal)
+}
+
+// What the commands are meant to do to a screen.
+pub spec fn played(commands: [Command], terminal: Terminal) -> Screen {
+  last = commands.last() else return Screen {}
+  play(played(commands[..commands.size - 1], terminal), last, terminal)
+}
+
+pub spec fn play(screen: Screen, command: Command, terminal: Terminal) -> Screen {
+  if screen.reading is not :text { return screen }
+  match command {
+    :print(safe) if can_print(safe.text, terminal) => screen.draw(safe.text)
+    :line_break => screen.draw("\n")
+    :restyle(codes) if can_obey(screen.look, codes, terminal) => {
+      screen.restyle(after_codes(screen.look, codes))
+    }
+    :link(address) => screen.relink(link_text(address), terminal)
+    else => screen.expecting(:refused)
+  }
+}
+
+pub spec fn can_print(text: [u8], terminal: Terminal) -> Bool {
+  not text.is_empty() and every byte in text { is_text(byte, terminal) }
+}
+
+pub spec fn can_obey(look: Look, codes: [Code], terminal: Terminal) -> Bool {
+  never_mix_weights(look, codes) and every code in codes { code.is_declared(terminal) }
+}
+
+pub spec fn link_text(link: Address?) -> [u8] {
+  if link is some(address) { address.text } else { [] }
+}
+
 // The codes that take a terminal from one look to another. They either change just what differs, or
 // reset it and start again, whichever takes fewer bytes.
 pub fn transition(from: Look, to: Look) -> List<Code> {
   claim after_codes(from, result) == to
   claim result.is_empty() == (from == to)
+  claim never_mix_weights(from, result)
   claim every terminal: Terminal {
     if from.is_supported(terminal) and to.is_supported(terminal) {
       every code in result { code.is_declared(terminal) }
@@ -75,6 +121,12 @@ fn add_changes(edit codes: List<Code>, from: Look, to: Look) {
     if after_codes(start, old codes) == from { after_codes(start, codes) == to }
   }
 
+  claim every start: Look {
+    if after_codes(start, old codes) == from and never_mix_weights(start, old codes) {
+      never_mix_weights(start, codes)
+    }
+  }
+
   if from.weight != to.weight {
     // Bold doesn't turn dim off, or dim bold.
     if from.weight != :normal { codes.push(:weight(:normal)) }
@@ -89,8 +141,18 @@ fn add_changes(edit codes: List<Code>, from: Look, to: Look) {
 }
 
 pub fn spell(commands: [Command]) -> Text {
+  claim every terminal: Terminal {
+    if played(commands, terminal).reading is :text {
+      Screen {}.receive(result, terminal) == played(commands, terminal)
+    }
+  } by {
+    spelling_is_obeyed(commands, terminal)
+  }
+
   var output = ""
-  for command in commands {
+  for at, command in commands {
+    invariant output == commands[..at].flat_map(spelled)
+
     match command {
       :print(safe) => output.add(safe.text)
       :line_break => output.push('\n')
@@ -102,9 +164,15 @@ pub fn spell(commands: [Command]) -> Text {
   output
 }
 
-fn parameters(codes: [Code]) -> Text { codes.map(parameter).join(";") }
+fn parameters(codes: [Code]) -> Text {
+  claim result == spelled_codes(codes)
+
+  codes.map(parameter).join(";")
+}
 
 fn parameter(code: Code) -> Text {
+  claim result == spelled_code(code)
+
   match code {
     :reset => "0"
     :foreground(color) => color_parameter(color, 30)
