@@ -2,8 +2,8 @@
 import ./abilities { Terminal }
 import ./address { Address }
 import ./assignment { Assignment }
-import ./commands { Command }
-import ./pen { Pen, is_declared, link_after, look_after }
+import ./commands { Command, played }
+import ./pen { Pen }
 import ./style { Look }
 import ./theme { RoleError }
 
@@ -33,10 +33,7 @@ pub fn lay_out(spans: [Span], assignment: Assignment, terminal: Terminal) -> Lis
     fails RoleError {
   proved require every _, style in assignment.styles { style.alone().is_supported(terminal) }
 
-  claim if succeeds { look_after(result) == Look {} and link_after(result) is none }
-  claim if succeeds {
-    every command in result { is_declared(command, terminal) }
-  }
+  claim if succeeds { played(result, terminal).is_at_rest() }
 
   var pen = Pen.new(terminal)
   var open: List<Frame> = [Frame { rest: spans, look: Look {}, link: none, ending: :nothing }]
@@ -67,7 +64,7 @@ pub fn lay_out(spans: [Span], assignment: Assignment, terminal: Terminal) -> Lis
         var inner = Frame { rest: content, look: frame.look, link: frame.link, ending: :nothing }
         if Address.of(url) is some(address) {
           if terminal.links { inner.link = address }
-          inner.ending = :link(Label { url, address, start: pen.position() })
+          inner.ending = :link(Label { url, address, start: pen.position })
         }
 
         open.push(inner)
@@ -87,7 +84,7 @@ fn close(edit pen: Pen, frame: Frame) {
     :nothing => {}
     :marker(text) => pen.print(text, frame.look, frame.link)
     :link(label) => {
-      if pen.position() == label.start {
+      if pen.position == label.start {
         pen.print(label.address.text, frame.look, frame.link)
       } else if not pen.terminal.links and not pen.has_shown(label.url, label.start) {
         pen.print(" <{label.address.text}>", frame.look, frame.link)

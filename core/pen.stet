@@ -2,69 +2,45 @@
 // there's something to show.
 import ./abilities { Terminal }
 import ./address { Address }
-import ./commands { Command, after_codes, transition }
-import ./safe_text { SafeText }
+import ./commands { Command, can_print, link_text, played, transition }
+import ./safe_text { SafeText, made_safe }
+import ./screen { Cell, Screen, painted, text_of }
 import ./style { Look }
 
 pub type Pen {
   pub readonly terminal: Terminal,
+  // How many bytes of text have been shown.
+  pub readonly position: Size = 0,
   commands: List<Command> = [],
   look: Look = Look {},
   link: Address? = none,
 }
-  claim @link == link_after(@commands) and (@link is none or @terminal.links)
-  claim @look == look_after(@commands) and @look.is_supported(@terminal)
-  claim every command in @commands { is_declared(command, @terminal) }
+  claim @look.is_supported(@terminal) and (@link is none or @terminal.links)
+  // A strict screen accepts the commands, and each sequence has been followed by text.
+  claim played(@commands, @terminal)
+    == Screen { cells: played(@commands, @terminal).cells, look: @look, link: link_text(@link) }
+  claim @position == played(@commands, @terminal).cells.size
 
-// The look that a terminal is left with, if it starts in its default one.
-pub spec fn look_after(commands: [Command]) -> Look {
-  last = commands.last() else return Look {}
-  before = look_after(commands[..commands.size - 1])
-  if last is :restyle(codes) { after_codes(before, codes) } else { before }
+// What has been shown so far.
+pub spec fn Pen.cells(self) -> [Cell] { played(@commands, @terminal).cells }
+
+pub fn Pen.new(terminal: Terminal) -> Pen {
+  claim result.terminal == terminal and result.cells().is_empty()
+
+  Pen { terminal }
 }
-
-// The link that's left open.
-pub spec fn link_after(commands: [Command]) -> Address? {
-  last = commands.last() else return none
-  if last is :link(address) { address } else { link_after(commands[..commands.size - 1]) }
-}
-
-pub spec fn is_declared(command: Command, terminal: Terminal) -> Bool {
-  match command {
-    :print(_) | :line_break => true
-    :link(_) => terminal.links
-    :restyle(codes) => not codes.is_empty() and every code in codes { code.is_declared(terminal) }
-  }
-}
-
-// Whether the command was added in this look and link, after one sequence for each of those that
-// had to change, and nothing else.
-spec fn Pen.has_added(self, command: Command, look: Look, link: Address?, before: Pen) -> Bool {
-  changes = (if look == before.look { 0 } else { 1 }) + (if link == before.link { 0 } else { 1 })
-  before.commands.is_prefix_of(@commands)
-    and @commands.size == before.commands.size + changes + 1
-    and @commands.last() == command
-    and look_after(@commands) == look
-    and link_after(@commands) == link
-}
-
-pub fn Pen.new(terminal: Terminal) -> Pen { Pen { terminal } }
 
 pub fn Pen.print(edit self, text: Str, look: Look, link: Address?) {
   proved require look.is_supported(@terminal) and (link is none or @terminal.links)
 
   claim @terminal == old @terminal
-  claim if SafeText.of(text, @terminal.ascii_only).text.is_empty() {
-    @commands == old @commands
-  } else {
-    @has_added(:print(SafeText.of(text, @terminal.ascii_only)), look, link, old self)
-  }
+  claim @cells()
+    == (old self).cells() + painted(made_safe(text, @terminal.ascii_only), look, link_text(link))
 
   safe = SafeText.of(text, @terminal.ascii_only)
   if safe.text.is_empty() { return }
-  @restyle(look)
-  @relink(link)
-  @commands.push(:print(safe))
+  prove can_print(safe.text, @terminal)
+  @add(:print(safe), look, link)
 }
 
 // Many terminals fill the line that scrolls into view with the current background, so a line break
@@ -73,57 +49,82 @@ pub fn Pen.break_line(edit self, look: Look, link: Address?) {
   proved require look.is_supported(@terminal) and (link is none or @terminal.links)
 
   claim @terminal == old @terminal
-  claim @has_added(:line_break, Look { ..look, background: :default }, link, old self)
+  claim @cells()
+    == (old self).cells() + painted("\n", Look { ..look, background: :default }, link_text(link))
 
-  @restyle(Look { ..look, background: :default })
-  @relink(link)
-  @commands.push(:line_break)
+  @add(:line_break, Look { ..look, background: :default }, link)
 }
 
-// Grows whenever something is shown.
-pub fn Pen.position(self) -> Size { @commands.size }
+fn Pen.add(edit self, take command: Command, look: Look, link: Address?) {
+  proved require look.is_supported(@terminal) and (link is none or @terminal.links)
+  proved require can_print(shown_by(command), @terminal)
+
+  claim @terminal == old @terminal
+  claim @cells() == (old self).cells() + painted(shown_by(command), look, link_text(link))
+
+  spec cells = @cells()
+  spec text = shown_by(command)
+  @position += shown_by(command).size
+  restyle(edit @commands, edit @look, look)
+  relink(edit @commands, edit @link, link)
+  spec ready = played(@commands, @terminal)
+  prove ready.reading is :text
+    and ready.cells == cells
+    and ready.look == look
+    and ready.link == link_text(link)
+  @commands.push(command)
+  prove played(@commands, @terminal) == ready.draw(text)
+}
+
+fn shown_by(command: Command) -> Str {
+  match command {
+    :print(safe) => safe.text
+    :line_break => "\n"
+    :restyle(_) | :link(_) => ""
+  }
+}
 
 // Whether all that has been shown since an earlier position is exactly this text.
 pub fn Pen.has_shown(self, text: Str, since: Size) -> Bool {
+  claim if since <= @position { result == (text_of(@cells()[since..]) == text) }
+
+  @position - since == text.size and @ends_with(text)
+}
+
+fn Pen.ends_with(self, text: [u8]) -> Bool {
+  claim result == text_of(@cells()).ends_with(text)
+
   var rest = text
-  for command in @commands[since..] {
-    match command {
-      :print(safe) => rest = rest.strip_prefix(safe.text) else return false
-      :line_break => return false
-      :restyle(_) | :link(_) => {}
-    }
+  for at, command in reverse @commands {
+    invariant played(@commands[..at], @terminal).reading is :text
+    invariant text_of(@cells()).ends_with(text)
+      == text_of(played(@commands[..at], @terminal).cells).ends_with(rest)
+
+    shown = shown_by(command).bytes
+    if shown.ends_with(rest) { return true }
+    rest = rest.strip_suffix(shown) else return false
   }
 
   rest.is_empty()
 }
 
 pub fn Pen.finish(take self) -> List<Command> {
-  claim look_after(result) == Look {} and link_after(result) is none
-  claim every command in result { is_declared(command, old @terminal) }
+  claim played(result, old @terminal).is_at_rest()
+  claim played(result, old @terminal).cells == (old self).cells()
 
-  @restyle(Look {})
-  @relink(none)
+  restyle(edit @commands, edit @look, Look {})
+  relink(edit @commands, edit @link, none)
   take @commands
 }
 
-fn Pen.restyle(edit self, look: Look) {
-  proved require look.is_supported(@terminal)
-
-  claim look_after(@commands) == look and @terminal == old @terminal
-  claim if look_after(old @commands) == look { @commands == old @commands }
-
-  if look == @look { return }
-  @commands.push(:restyle(transition(@look, look)))
-  @look = look
+fn restyle(edit commands: List<Command>, edit current: Look, look: Look) {
+  if look == current { return }
+  commands.push(:restyle(transition(current, look)))
+  current = look
 }
 
-fn Pen.relink(edit self, link: Address?) {
-  proved require link is none or @terminal.links
-
-  claim link_after(@commands) == link and @look == old @look and @terminal == old @terminal
-  claim if link_after(old @commands) == link { @commands == old @commands }
-
-  if link == @link { return }
-  @commands.push(:link(link))
-  @link = link
+fn relink(edit commands: List<Command>, edit current: Address?, link: Address?) {
+  if link == current { return }
+  commands.push(:link(link))
+  current = link
 }

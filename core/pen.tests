@@ -27,3 +27,12 @@ test "a background is lifted for a line break" {
   pen.print("b", on_white, none)
   expect spell(pen.finish()) == "\u{1b}[31;47ma\u{1b}[49m\n\u{1b}[47mb\u{1b}[0m"
 }
+
+test "it knows what has been shown since a position, across changes of look" {
+  var pen = Pen.new(terminal)
+  pen.print("see a", Look {}, none)
+  pen.print(".te", red, none)
+  pen.print("st", Look {}, none)
+  expect pen.has_shown("a.test", 4) and pen.has_shown("", 10)
+  expect not pen.has_shown("b.test", 4) and not pen.has_shown(".test", 4)
+}

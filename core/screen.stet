@@ -37,6 +37,13 @@ pub spec fn painted(text: [u8], look: Look, link: [u8]) -> [Cell] {
   text.map(byte => Cell { byte, look, link })
 }
 
+pub spec fn text_of(cells: [Cell]) -> [u8] { cells.map(cell => cell.byte) }
+
+// Whether the screen refused nothing, and is back in its default style with no link open.
+pub spec fn Screen.is_at_rest(self) -> Bool {
+  @reading is :text and @look == Look {} and @link.is_empty()
+}
+
 pub spec fn Screen.receive(self, bytes: [u8], terminal: Terminal) -> Screen {
   last = bytes.last() else return self
   @receive(bytes[..bytes.size - 1], terminal).step(last, terminal)

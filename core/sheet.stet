@@ -3,6 +3,7 @@ import ./abilities { Terminal }
 import ./assignment { Assignment, all_allowed, all_usable, assign }
 import ./commands { spell }
 import ./layout { Span, lay_out }
+import ./screen { Screen }
 import ./theme { RoleError, RolePair, Theme, quoted }
 
 pub type Sheet {
@@ -58,5 +59,7 @@ pub fn Sheet.new_lossy(theme: Theme, terminal: Terminal) -> Sheet fails RoleErro
 // Returns the text to write to the terminal, which has to be in its default style, and will be
 // again afterward. Fails if a span names a role that the theme doesn't have.
 pub fn Sheet.render(self, spans: [Span]) -> Text fails RoleError {
+  claim if succeeds { Screen {}.receive(result, @terminal).is_at_rest() }
+
   spell(lay_out(spans, @assignment, @terminal))
 }
