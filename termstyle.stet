@@ -6,10 +6,10 @@
 pub module
 
 import ./core/abilities
-import ./core/layout
 import ./core/marker
 import ./core/shade
 import ./core/sheet
+import ./core/span
 import ./core/style
 import ./core/theme
 
@@ -25,7 +25,7 @@ pub type Color = abilities.Color
 pub type Rgb = shade.Rgb
 
 pub type Sheet = sheet.Sheet
-pub type Span = layout.Span
+pub type Span = span.Span
 
 pub type RoleError = theme.RoleError
 pub type Collision = sheet.Collision

@@ -6,10 +6,13 @@ pub type Address { pub readonly text: Text }
 // Angle brackets enclose an address where it's shown as text.
 const kept = ascii_set_where(c => c is '!'..='~' and c != '<' and c != '>')
 
+pub spec fn encoded(url: Str) -> [u8] { url.bytes.percent_encoded(kept, false) }
+
 // Percent-encodes spaces, control characters and everything outside ASCII. Returns none for an
 // empty URL, which a terminal would take for the end of a link.
 pub fn Address.of(url: Str) -> Address? {
   claim (result is none) == url.is_empty()
+  claim if result is some(address) { address.text == encoded(url) }
 
   if url.is_empty() { return none }
   Address { text: url.percent_encode(kept) }

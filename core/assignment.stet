@@ -67,6 +67,13 @@ pub fn Assignment.keeps_apart(self, pair: RolePair, terminal: Terminal) -> Bool 
     or always_differ(first, second, @surroundings, terminal)
 }
 
+// The look of a role's text, where the text around it has `outer`.
+pub spec fn Assignment.look_in(self, name: Str, outer: Look, terminal: Terminal) -> Look {
+  opaque
+  style = @styles.get(name) else return outer
+  style.inside(outer, terminal)
+}
+
 pub spec fn all_usable(styles: Map<Text, Style>, terminal: Terminal) -> Bool {
   every _, style in styles { is_usable(style, terminal) }
 }

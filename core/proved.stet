@@ -14,9 +14,7 @@ spec fn look_within(roles: [Text], assignment: Assignment, terminal: Terminal) -
   }
 
   name = roles.last() else return Look {}
-  outer = look_within(roles[..roles.size - 1], assignment, terminal)
-  style = assignment.styles.get(name) else return outer
-  style.inside(outer, terminal)
+  assignment.look_in(name, look_within(roles[..roles.size - 1], assignment, terminal), terminal)
 }
 
 // What it means to a reader that a sheet keeps two roles apart: whatever each of them is nested in,

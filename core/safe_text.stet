@@ -61,3 +61,9 @@ fn escape(c: Char) -> Text {
     else => "\\u\{{Int(c).hex(4)}}"
   }
 }
+
+pub proof fn printable_ascii_is_safe(text: Str, ascii_only: Bool) {
+  require every byte in text.bytes { ' ' <= byte <= '~' }
+
+  claim made_safe(text, ascii_only) == text
+}

@@ -2,8 +2,10 @@
 import ./abilities { Terminal }
 import ./assignment { Assignment, all_allowed, all_usable, assign }
 import ./commands { spell }
-import ./layout { Span, lay_out }
+import ./layout { lay_out }
 import ./screen { Screen }
+import ./span { Span, are_known, cells_of }
+import ./style { Look }
 import ./theme { RoleError, RolePair, Theme, quoted }
 
 pub type Sheet {
@@ -60,6 +62,12 @@ pub fn Sheet.new_lossy(theme: Theme, terminal: Terminal) -> Sheet fails RoleErro
 // again afterward. Fails if a span names a role that the theme doesn't have.
 pub fn Sheet.render(self, spans: [Span]) -> Text fails RoleError {
   claim if succeeds { Screen {}.receive(result, @terminal).is_at_rest() }
+  claim if succeeds {
+    Screen {}.receive(result, @terminal).cells
+      == cells_of(spans, Look {}, [], @assignment, @terminal)
+  }
+
+  claim succeeds == are_known(spans, @assignment)
 
   spell(lay_out(spans, @assignment, @terminal))
 }
