@@ -70,6 +70,11 @@ pub fn Assignment.keeps_apart(self, pair: RolePair, terminal: Terminal) -> Bool 
 // The look of a role's text, where the text around it has `outer`.
 pub spec fn Assignment.look_in(self, name: Str, outer: Look, terminal: Terminal) -> Look {
   opaque
+
+  claim if all_usable(@styles, terminal) and outer.is_legible(terminal) {
+    result.is_legible(terminal)
+  }
+
   style = @styles.get(name) else return outer
   style.inside(outer, terminal)
 }

@@ -1,7 +1,7 @@
 // What a terminal is sent, and how each command is spelled.
 import ./abilities { Color, Terminal }
 import ./address { Address }
-import ./safe_text { SafeText }
+import ./safe_text { SafeText, is_control }
 import ./screen {
   Codes, Screen, is_text, listed, receives_in_turn, receives_link, receives_numbers, receives_sgr,
   receives_text,
@@ -149,6 +149,8 @@ pub fn spell(commands: [Command]) -> Text {
     spelling_is_obeyed(commands, terminal)
   }
 
+  claim every c in result.chars { c is '\n' | '\u{1b}' or not is_control(c) }
+
   var output = ""
   for at, command in commands {
     invariant output == commands[..at].flat_map(spelled)
@@ -166,12 +168,14 @@ pub fn spell(commands: [Command]) -> Text {
 
 fn parameters(codes: [Code]) -> Text {
   claim result == spelled_codes(codes)
+  claim every byte in result.bytes { '0' <= byte <= ';' }
 
   codes.map(parameter).join(";")
 }
 
 fn parameter(code: Code) -> Text {
   claim result == spelled_code(code)
+  claim every byte in result.bytes { '0' <= byte <= ';' }
 
   match code {
     :reset => "0"

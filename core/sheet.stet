@@ -3,8 +3,9 @@ import ./abilities { Terminal }
 import ./assignment { Assignment, all_allowed, all_usable, assign }
 import ./commands { spell }
 import ./layout { lay_out }
+import ./safe_text { is_control }
 import ./screen { Screen }
-import ./span { Span, are_known, cells_of }
+import ./span { Span, are_known, are_legible, cells_of, nothing_vanishes }
 import ./style { Look }
 import ./theme { RoleError, RolePair, Theme, quoted }
 
@@ -68,6 +69,15 @@ pub fn Sheet.render(self, spans: [Span]) -> Text fails RoleError {
   }
 
   claim succeeds == are_known(spans, @assignment)
+  claim if succeeds {
+    are_legible(Screen {}.receive(result, @terminal).cells, @terminal)
+  }
 
+  // The screen reads bytes, so it doesn't know the control characters outside ASCII.
+  claim if succeeds {
+    every c in result.chars { c is '\n' | '\u{1b}' or not is_control(c) }
+  }
+
+  proof nothing_vanishes(spans, Look {}, [], @assignment, @terminal)
   spell(lay_out(spans, @assignment, @terminal))
 }

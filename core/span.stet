@@ -1,7 +1,7 @@
 // What an author writes, and what a reader should see for it.
 import ./abilities { Terminal }
 import ./address { encoded }
-import ./assignment { Assignment }
+import ./assignment { Assignment, all_usable }
 import ./safe_text { made_safe }
 import ./screen { Cell, painted, text_of }
 import ./style { Look }
@@ -75,5 +75,42 @@ pub spec fn is_known(span: Span, assignment: Assignment) -> Bool {
     :text(_) | :line_break => true
     :role(name, content) => assignment.styles.has(name) and are_known(content, assignment)
     :link(_, content) => are_known(content, assignment)
+  }
+}
+
+// Whether each cell can be read. A line break has nothing to read.
+pub spec fn are_legible(cells: [Cell], terminal: Terminal) -> Bool {
+  every cell in cells { cell.byte == '\n' or cell.look.is_legible(terminal) }
+}
+
+pub proof fn nothing_vanishes(
+  spans: [Span],
+  look: Look,
+  link: [u8],
+  assignment: Assignment,
+  terminal: Terminal,
+) {
+  require all_usable(assignment.styles, terminal) and look.is_legible(terminal)
+
+  claim are_legible(cells_of(spans, look, link, assignment, terminal), terminal)
+
+  if spans.first() is some(span) {
+    nothing_vanishes(spans[1..], look, link, assignment, terminal)
+    if span is :role(name, content) {
+      nothing_vanishes(
+        content,
+        assignment.look_in(name, look, terminal),
+        link,
+        assignment,
+        terminal,
+      )
+    }
+
+    if span is :link(url, content) {
+      nothing_vanishes(content, look, link, assignment, terminal)
+      nothing_vanishes(content, look, encoded(url), assignment, terminal)
+    }
+
+    prove are_legible(span_cells(span, look, link, assignment, terminal), terminal)
   }
 }

@@ -77,6 +77,22 @@ internal fn Style.alone(self) -> Look { @over(Look {}) }
 // inherit dim if that would hide the text.
 internal fn Style.inside(self, outer: Look, terminal: Terminal) -> Look {
   claim result.follows(self)
+
+  // Whatever it leaves out is inherited, unless that would hide the text.
+  claim result.italic == (@italic else outer.italic)
+    and result.underline == (@underline else outer.underline)
+    and result.strikethrough == (@strikethrough else outer.strikethrough)
+  claim if outer.weight != :dim { result.weight == (@weight else outer.weight) }
+  claim every look: Look {
+    if look.foreground == (@foreground else outer.foreground)
+        and look.background == (@background else outer.background)
+        and look.weight == (@weight else outer.weight)
+        and look.is_legible(terminal) {
+      (result.foreground, result.background, result.weight)
+        == (look.foreground, look.background, look.weight)
+    }
+  }
+
   claim result.background == outer.background or result.background == @alone().background
   claim result.weight == outer.weight or result.weight == @alone().weight
   claim if @alone().is_legible(terminal) { result.is_legible(terminal) }
