@@ -15,34 +15,48 @@ pub data Assignment {
 }
 
 // A role, with what its style has to differ from.
-type Request { role: read Role, rivals: List<Text>, must_stand_out: Bool }
+type Request { role: read Role, nearest: Style, rivals: List<Text>, must_stand_out: Bool }
 
-// The theme has to be valid. This is a greedy search, so `Sheet` checks what it comes up with.
+// This is a greedy search, so `Sheet` checks what it comes up with.
 pub fn assign(theme: Theme, terminal: Terminal) -> Assignment {
+  proved require theme.is_valid()
+
   claim all_usable(result.styles, terminal)
   claim all_allowed(result.styles, result.surroundings, terminal)
-
-  var offered = Map<Text, Brackets>()
-  for role in theme.roles {
-    if role.marker.brackets(role.name, terminal.ascii_only) is some(brackets) {
-      offered[role.name] = brackets
+  claim every name: Text { result.styles.has(name) == theme.has_role(name) }
+  claim every role in theme.roles {
+    if not theme.is_distinct(role.name) {
+      result.styles.get(role.name) == nearest_style(role.style, terminal)
+        and not result.markers.has(role.name)
     }
   }
 
-  // A role with no marker has nothing else to fall back on, so those choose first.
+  claim every role in theme.roles {
+    if result.markers.get(role.name) is some(brackets) {
+      brackets == role.marker.brackets(role.name, terminal.ascii_only)
+    }
+  }
+
+  var offered = offered_markers(theme, terminal)
   requests = theme.roles.map(role => Request.new(role, theme, terminal))
-  var styles = Map<Text, Style>()
-  place(edit styles, requests.filter(request => request.role.marker == :off), offered, terminal)
-  place(edit styles, requests.filter(request => request.role.marker != :off), offered, terminal)
+  var styles = choose_styles(requests, offered, terminal)
+  spec chosen = styles
 
   var marked = Set<Text>()
   for request in requests {
+    invariant every name in marked { theme.is_distinct(name) }
+
     if request.blends_in(styles[request.role.name], terminal) { marked.add(request.role.name) }
   }
 
   surroundings = Surroundings.of(styles, terminal)
   for pair in theme.distinct_pairs() {
     invariant all_usable(styles, terminal) and all_allowed(styles, surroundings, terminal)
+    invariant every name in marked { theme.is_distinct(name) }
+    invariant every name: Text { styles.has(name) == chosen.has(name) }
+    invariant every name: Text {
+      theme.is_distinct(name) or styles.get(name) == chosen.get(name)
+    }
 
     (first, second) =
       pin_difference(styles[pair.first], styles[pair.second], surroundings, terminal)
@@ -92,6 +106,52 @@ pub spec fn all_allowed(
     and every _, style in styles { around.allow(style.alone(), terminal) }
 }
 
+fn offered_markers(theme: Theme, terminal: Terminal) -> Map<Text, Brackets> {
+  proved require theme.has_unique_names()
+
+  claim every role in theme.roles {
+    result.get(role.name) == role.marker.brackets(role.name, terminal.ascii_only)
+  }
+
+  var offered = Map<Text, Brackets>()
+  for at, role in theme.roles {
+    invariant every later in theme.roles[at..] { not offered.has(later.name) }
+
+    if role.marker.brackets(role.name, terminal.ascii_only) is some(brackets) {
+      offered[role.name] = brackets
+    }
+  }
+
+  offered
+}
+
+// A role with no marker has nothing else to fall back on, so those choose first.
+fn choose_styles(
+  requests: [Request],
+  offered: Map<Text, Brackets>,
+  terminal: Terminal,
+) -> Map<Text, Style> {
+  proved require every request in requests { is_usable(request.nearest, terminal) }
+
+  claim all_usable(result, terminal)
+  claim every request in requests { result.has(request.role.name) }
+  claim every name, style in result {
+    any request in requests { request.may_get(name, style) }
+  }
+
+  var styles = Map<Text, Style>()
+  place(edit styles, requests.filter(request => request.role.marker == :off), offered, terminal)
+  place(edit styles, requests.filter(request => request.role.marker != :off), offered, terminal)
+  styles
+}
+
+// Whether nothing stands between the role and its nearest style.
+spec fn Request.is_unrivaled(self) -> Bool { @rivals.is_empty() and not @must_stand_out }
+
+spec fn Request.may_get(self, name: Str, style: Style) -> Bool {
+  name == @role.name and (style == @nearest or not @is_unrivaled())
+}
+
 // Nearest styles are given out first, so that one role's fallback doesn't displace another role.
 fn place(
   edit styles: Map<Text, Style>,
@@ -99,14 +159,30 @@ fn place(
   offered: Map<Text, Brackets>,
   terminal: Terminal,
 ) {
-  claim if all_usable(old styles, terminal) { all_usable(styles, terminal) }
+  proved require every request in requests { is_usable(request.nearest, terminal) }
 
-  for request in requests {
-    nearest = nearest_style(request.role.style, terminal)
-    if request.is_met_by(nearest, styles, terminal) { styles[request.role.name] = nearest }
+  claim if all_usable(old styles, terminal) { all_usable(styles, terminal) }
+  claim every name, _ in old styles { styles.has(name) }
+  claim every request in requests { styles.has(request.role.name) }
+  claim every name, style in styles {
+    (old styles).get(name) == style or any request in requests { request.may_get(name, style) }
+  }
+
+  for at, request in requests {
+    invariant every done in requests[..at] {
+      if done.is_unrivaled() { styles.has(done.role.name) }
+    }
+
+    if request.is_met_by(request.nearest, styles, terminal) {
+      styles[request.role.name] = request.nearest
+    }
   }
 
   for request in requests {
+    invariant every each in requests {
+      if each.is_unrivaled() { styles.has(each.role.name) }
+    }
+
     if not styles.has(request.role.name) {
       styles[request.role.name] = request.fall_back(styles, offered, terminal)
     }
@@ -116,9 +192,13 @@ fn place(
 fn Request.new(role: Role, theme: Theme, terminal: Terminal) -> Request {
   from role
 
+  claim result.role.name == role.name and is_usable(result.nearest, terminal)
+  claim result.nearest == nearest_style(role.style, terminal)
+  claim theme.is_distinct(role.name) or result.is_unrivaled()
+
   rivals = theme.rivals_of(role.name)
   must_stand_out = not rivals.is_empty() and catches_the_eye(role.style.alone(), terminal)
-  Request { role, rivals, must_stand_out }
+  Request { role, nearest: nearest_style(role.style, terminal), rivals, must_stand_out }
 }
 
 // Dim and gray text is meant to recede, so it would be wrong to make it bold just to be seen.
@@ -135,6 +215,8 @@ fn Request.fall_back(
   offered: Map<Text, Brackets>,
   terminal: Terminal,
 ) -> Style {
+  proved require is_usable(@nearest, terminal)
+
   claim is_usable(result, terminal)
 
   // As a last resort, it shares a style with rivals that markers can tell it from.
@@ -142,7 +224,7 @@ fn Request.fall_back(
   candidates = alternatives(@role.style, terminal)
   candidates.first_where(style => @is_met_by(style, styles, terminal))
     else candidates.first_where(style => is_free(style, unmarkable, styles, terminal))
-    else nearest_style(@role.style, terminal)
+    else @nearest
 }
 
 fn Request.is_met_by(self, style: Style, styles: Map<Text, Style>, terminal: Terminal) -> Bool {

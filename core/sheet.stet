@@ -7,6 +7,7 @@ import ./safe_text { is_control }
 import ./screen { Screen }
 import ./span { Span, are_known, are_legible, cells_of, nothing_vanishes }
 import ./style { Look }
+import ./substitute { nearest_style }
 import ./theme { RoleError, RolePair, Theme, quoted }
 
 pub type Sheet {
@@ -38,6 +39,16 @@ pub fn Sheet.new(theme: Theme, terminal: Terminal) -> Sheet fails RoleError | Co
     }
   }
 
+  claim if Sheet.new_lossy(theme, terminal) returns lossy {
+    if lossy.collisions.is_empty() {
+      succeeds and identical(result, lossy)
+    } else {
+      fails Collision
+    }
+  } else {
+    fails RoleError
+  }
+
   sheet = Sheet.new_lossy(theme, terminal)
   if not sheet.collisions.is_empty() { fail Collision { pairs: sheet.collisions } }
   sheet
@@ -51,6 +62,30 @@ pub fn Sheet.new_lossy(theme: Theme, terminal: Terminal) -> Sheet fails RoleErro
         == (theme.separates(pair) and not result.assignment.keeps_apart(pair, terminal))
     }
   }
+
+  // Each role has a style, and no marker but its own. One that isn't distinct gets just its nearest
+  // style.
+  claim if succeeds {
+    every name: Text { result.assignment.styles.has(name) == theme.has_role(name) }
+  }
+
+  claim if succeeds {
+    every role in theme.roles {
+      if result.assignment.markers.get(role.name) is some(brackets) {
+        theme.is_distinct(role.name)
+          and brackets == role.marker.brackets(role.name, terminal.ascii_only)
+      }
+    }
+  }
+
+  claim if succeeds {
+    every role in theme.roles {
+      theme.is_distinct(role.name)
+        or result.assignment.styles.get(role.name) == nearest_style(role.style, terminal)
+    }
+  }
+
+  claim succeeds == theme.is_valid()
 
   theme.validate()
   assignment = assign(theme, terminal)

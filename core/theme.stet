@@ -30,9 +30,33 @@ pub RoleError is Shown {
 // A name may come from a user's settings, and a message usually ends up on a terminal.
 internal fn quoted(name: Str) -> Text { "\"{SafeText.of(name, false).text}\"" }
 
+internal spec fn Theme.has_role(self, name: Str) -> Bool {
+  any role in @roles { role.name == name }
+}
+
+internal spec fn Theme.has_unique_names(self) -> Bool {
+  every j in 0..@roles.size {
+    every i in 0..j { @roles[i].name != @roles[j].name }
+  }
+}
+
+internal spec fn Theme.is_valid(self) -> Bool {
+  @has_unique_names()
+    and (every role in @roles { not role.marker.is_blank() })
+    and every group in @distinct {
+      every name in group { @has_role(name) }
+    }
+}
+
 internal fn Theme.validate(self) fails RoleError {
+  claim succeeds == @is_valid()
+
   var names = Set<Text>()
-  for role in @roles {
+  for at, role in @roles {
+    invariant every name: Text {
+      names.has(name) == any i in 0..at { @roles[i].name == name }
+    }
+
     if names.has(role.name) { fail :duplicate(role.name) }
     if role.marker.is_blank() { fail :blank_marker(role.name) }
     names.add(role.name)
@@ -43,8 +67,15 @@ internal fn Theme.validate(self) fails RoleError {
   }
 }
 
+// Whether the role is in any group.
+internal spec fn Theme.is_distinct(self, name: Str) -> Bool {
+  any group in @distinct { group.has(name) }
+}
+
 // The roles that share a group with this one. A role is listed once for each such group.
 internal fn Theme.rivals_of(self, name: Str) -> List<Text> {
+  claim if not @is_distinct(name) { result.is_empty() }
+
   @distinct.flat_map(group => if group.has(name) {
     group.filter(other => other != name)
   } else {
