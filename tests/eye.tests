@@ -4,7 +4,7 @@ import termstyle { Terminal }
 import ./screen { Paint }
 
 // The package rounds each coordinate to a thousandth, and again when it fades one.
-const rounding = 0.004
+pub const rounding = 0.004
 
 // Whether the text is 0.15 from its background. The terminal's own defaults are taken to be.
 pub fn can_read(paint: Paint, terminal: Terminal) -> Bool {
@@ -18,6 +18,17 @@ pub fn can_tell_apart(a: Paint, b: Paint, terminal: Terminal) -> Bool {
       != (b.bold, b.italic, b.underline, b.strikethrough)
     or distance(ink(a, terminal), ink(b, terminal)) >= 0.07 - rounding
     or distance(paper(a, terminal), paper(b, terminal)) >= 0.07 - rounding
+}
+
+// How far apart two colors of text are.
+pub fn color_distance(a: [Int], b: [Int], terminal: Terminal) -> F64 {
+  distance(ink(Paint { foreground: a }, terminal), ink(Paint { foreground: b }, terminal))
+}
+
+// How far a color is from gray.
+pub fn chroma(color: [Int], terminal: Terminal) -> F64 {
+  shade = ink(Paint { foreground: color }, terminal)
+  distance(shade, [shade[0], 0.0, 0.0])
 }
 
 fn distance(a: [F64; 3], b: [F64; 3]) -> F64 {
@@ -54,7 +65,7 @@ fn channels(color: [Int], default: Int, terminal: Terminal) -> List<Int> {
   }
 }
 
-fn split(rgb: Int) -> List<Int> { [rgb / 65536, rgb / 256 % 256, rgb % 256] }
+pub fn split(rgb: Int) -> List<Int> { [rgb / 65536, rgb / 256 % 256, rgb % 256] }
 
 fn cube_level(step: Int) -> Int {
   if step == 0 { 0 } else { 55 + 40 * step }

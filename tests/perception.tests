@@ -1,7 +1,7 @@
 // Judges the colors that reach the screen by the measures in NOTES.md.
 import random { Rng }
 import termstyle { Color, ColorDepth, Role, RolePair, Sheet, Span, Style, Terminal, Theme }
-import ./eye { can_read, can_tell_apart }
+import ./eye { can_read, can_tell_apart, chroma, color_distance, rounding, split }
 import ./screen { Paint, display }
 
 // The paint of an x that's nested in these roles, outermost first.
@@ -180,4 +180,54 @@ test "a role isn't dimmed into its rival" (seed: u64) {
     colors: :true_color,
     dim: true,
   })
+}
+
+test "two colors collide if they're under 0.07 apart, and not otherwise" (seed: u64) {
+  var rng = random.new(seed)
+  terminal = Terminal { colors: :true_color }
+  a = any_rgb(edit rng) | 0x808080
+  b = a ^ (any_rgb(edit rng) & 0x3f3f3f)
+  theme = theme_of([Style { foreground: :rgb(a) }, Style { foreground: :rgb(b) }], ["a", "b"])
+  apart = color_distance(split(a), split(b), terminal)
+  collides = not Sheet.new_lossy(theme, terminal).collisions.is_empty()
+  expect if collides { apart < 0.07 + rounding } else { apart >= 0.07 - rounding }
+}
+
+test "a color is kept if it's 0.15 from the background, and not otherwise" (seed: u64) {
+  var rng = random.new(seed)
+  terminal = Terminal { colors: :true_color }
+  rgb = any_rgb(edit rng) & 0x3f3f3f
+  sheet = Sheet.new(theme_of([Style { foreground: :rgb(rgb) }]), terminal)
+  contrast = color_distance(split(rgb), [0, 0, 0], terminal)
+  is_kept = paint_of(["a"], sheet, terminal).foreground == split(rgb)
+  expect if is_kept { contrast >= 0.15 - rounding } else { contrast < 0.15 + rounding }
+}
+
+// Whether one is, or is too close to call being, a clear color while the other is a gray.
+fn may_differ_in_kind(a: [Int], b: [Int], terminal: Terminal) -> Bool {
+  (x, y) = (chroma(a, terminal), chroma(b, terminal))
+  max(x, y) >= 0.07 - rounding and min(x, y) <= 0.02 + rounding
+}
+
+test "a substitute is as near as any legible color of the same kind" (seed: u64) {
+  var rng = random.new(seed)
+  (depth, first, end) = [
+    (ColorDepth.ansi8, 0, 8),
+    (ColorDepth.ansi16, 0, 16),
+    (ColorDepth.ansi256, 16, 256),
+  ][rng.below(3)]
+  terminal = Terminal { colors: depth, bold_brightens: false }
+  rgb = any_rgb(edit rng)
+  wanted = split(rgb)
+  sheet = Sheet.new(theme_of([Style { foreground: :rgb(rgb) }]), terminal)
+  given = paint_of(["a"], sheet, terminal).foreground
+  expect given is [index] and first <= index < end
+
+  least = color_distance(given, wanted, terminal)
+  for other in first..end {
+    is_legible = color_distance([other], [0, 0, 0], terminal) >= 0.15 + rounding
+    if is_legible and not may_differ_in_kind([other], wanted, terminal) {
+      expect color_distance([other], wanted, terminal) >= least - rounding
+    }
+  }
 }

@@ -46,6 +46,11 @@ test "a role has to be defined, and only once" {
 
 test "a failure's message can't control the terminal either" {
   expect "{termstyle.RoleError.unknown("\u{1b}c")}" == `the theme has no role named "\x1bc"`
+  expect "{termstyle.RoleError.duplicate("\u{1b}c")}" == `the theme has two roles named "\x1bc"`
+  expect "{termstyle.RoleError.blank_marker("\u{1b}c")}"
+    == `the marker of "\x1bc" needs visible text on both sides`
+  expect "{termstyle.Collision { pairs: [termstyle.RolePair { first: "\n", second: "\u{9b}" }] }}"
+    == `these roles may look alike on this terminal: "\n" and "\u{009b}"`
 }
 
 test "nesting has no limit" {
