@@ -48,6 +48,21 @@ test "a style doesn't inherit what would make it look like the other" {
   expect a.weight == :normal and b.weight == :normal
 }
 
+test "a background is only given up if dim text could fade into its rival on one" {
+  gray = Style { foreground: :palette(8) }
+  expect pin(gray, Style {})
+    == (Style { ..gray, weight: :normal }, Style { foreground: :default, weight: :normal })
+
+  dim = Style { weight: :dim }
+  on_any_gray = Surroundings {
+    ..on_black,
+    backgrounds: on_black.backgrounds.including(Shade.of(0xffffff)),
+  }
+
+  expect pin(dim, Style {}).0.background is none
+  expect pin_difference(dim, Style {}, on_any_gray, terminal).0.background == :default
+}
+
 test "styles can be kept apart exactly if they look different alone" (
   wanted: [Style; 3],
   any_terminal: Terminal,

@@ -20,3 +20,9 @@ test "black text isn't legible on gray if bold would turn it gray" {
   expect not look.is_legible(terminal)
   expect look.is_legible(Terminal { ..terminal, bold_brightens: false })
 }
+
+test "dim is given up before an inherited color is" {
+  outer = Look { background: :palette(8), weight: :dim }
+  expect Style { foreground: :palette(249) }.inside(outer, Terminal { colors: :ansi256, dim: true })
+    == Look { foreground: :palette(249), background: :palette(8) }
+}

@@ -36,3 +36,22 @@ test "a palette in which nothing can be read isn't used" {
   terminal = Terminal { colors: :ansi16, named_colors: [0x000000; 16] }
   expect nearest_style(Style { foreground: :palette(1) }, terminal) == Style {}
 }
+
+test "bold isn't given up for a strikethrough that the terminal lacks" {
+  expect nearest_style(
+    Style { weight: :bold, strikethrough: true },
+    Terminal { bold: true, dim: true },
+  ) == Style { weight: :bold }
+}
+
+test "a color that can only be read without dim is kept" {
+  terminal = Terminal { colors: :ansi16, dim: true, named_colors: [0x333333; 16] }
+  expect nearest_style(Style { foreground: :palette(1), weight: :dim }, terminal)
+    == Style { foreground: :palette(1) }
+}
+
+test "a clear color doesn't fall back on a gray" {
+  styles = alternatives(Style { foreground: :rgb(0x859900) }, Terminal { colors: :ansi16 })
+  expect not styles.is_empty()
+    and styles.all(style => style.foreground is not some(:palette(7 | 8 | 15)))
+}

@@ -42,4 +42,5 @@ test "a URL can't end its escape sequence or its brackets" {
   spans: List<Span> = [:link("a%20b c\u{7}\u{1b}\\\u{9c}>é", [:text("x")])]
   expect linked(spans) == `«a%20b%20c%07%1B\%C2%9C%3E%C3%A9»x«»`
   expect unlinked(spans) == `x <a%20b%20c%07%1B\%C2%9C%3E%C3%A9>`
+  expect unlinked([:link("a<b", [:text("x")])]) == "x <a%3Cb>"
 }

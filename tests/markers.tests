@@ -124,3 +124,19 @@ test "a marker can't control the terminal" {
   expect samples([:around("\u{1b}[1m", "»"), :name], Terminal { ascii_only: true })
     == `\x1b[1mx\u{00bb} [b: x]`
 }
+
+test "a distinct role that would have caught the eye is marked if it can't" {
+  styles = [
+    Style { background: termstyle.red },
+    Style { weight: :bold },
+    Style { italic: true },
+    Style { underline: true },
+    Style { strikethrough: true },
+  ]
+  roles: List<Role> = [
+    Role { name: "a", style: styles[each(0..5)] },
+    Role { name: "b", marker: :off },
+  ]
+  sheet = Sheet.new_lossy(Theme { roles, distinct: [["a", "b"]] }, Terminal {})
+  expect sheet.render([:role("a", [:text("x")])]) == "[a: x]"
+}

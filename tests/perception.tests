@@ -222,6 +222,7 @@ test "a substitute is as near as any legible color of the same kind" (seed: u64)
   sheet = Sheet.new(theme_of([Style { foreground: :rgb(rgb) }]), terminal)
   given = paint_of(["a"], sheet, terminal).foreground
   expect given is [index] and first <= index < end
+  expect chroma(wanted, terminal) < 0.07 + rounding or chroma(given, terminal) > 0.02
 
   least = color_distance(given, wanted, terminal)
   for other in first..end {
