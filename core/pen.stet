@@ -39,7 +39,6 @@ pub fn Pen.print(edit self, text: Str, look: Look, link: Address?) {
 
   safe = SafeText.of(text, @terminal.ascii_only)
   if safe.text.is_empty() { return }
-  prove can_print(safe.text, @terminal)
   @add(:print(safe), look, link)
 }
 
