@@ -23,6 +23,7 @@
 - Roles whose marker is off choose their styles first. The search is greedy, so with overlapping groups it may report a collision that another choice would avoid.
 - A marker has to be visible on both sides. It's ordinary text, so user text can imitate one.
 - Two markers are alike if text around them could make them read the same: one's opening ends with the other's, and one's closing starts with the other's. So `*x*` is like `**x**`, but not like `*_x_*`.
+- A distinct role doesn't inherit a weight or a background that might fade it into a rival. That's judged over the whole range of the theme's backgrounds, so it can be stricter than it needs to be.
 - A nested role doesn't inherit a color, or dim, that would hide its text.
 - Marks that reorder text, and the line and paragraph separators, count as control characters. So do U+10FE80 to U+10FEFF, which stand for a file name's bytes that aren't UTF-8. A backslash isn't escaped.
 - A line break never has a background color, which would fill the next line on many terminals.

@@ -51,23 +51,28 @@ The package does no input or output. It assumes xterm's colors, light on black, 
 1. Each role gets its nearest supported style. Colors are compared as a reader sees them, so #ff0000 and #fe0000 are alike.
 2. If a distinct role would look like another, it tries a color that's nearly as close, then bold, underline or both.
 3. If those run out, two roles share a look and both show their markers.
-4. If they can't, because one's marker is `:off` or the two markers look the same, that's a collision.
+4. If they can't, because one's marker is `:off` or the two markers could read the same, as `*x*` in itself and `**x**` do, that's a collision.
 
-This holds under nesting too. If a warning differs from an error only by not being bold, it won't inherit bold from a heading. Text has the look of its innermost role, though, so a bold `strong` inside that warning does look like an error, unless you mark `strong` as distinct from `error`.
+This holds under nesting too. If a warning differs from an error only by not being bold, it won't inherit bold from a heading. The same goes for dim, or a background, that could fade it into its rival. Text has the look of its innermost role, though, so a bold `strong` inside that warning does look like an error, unless you mark `strong` as distinct from `error`.
 
 ## What's proved, and what's tested
-The proofs are about the list of commands that `render` produces, such as "turn bold on" and "print this text". Spelling those as bytes is only tested, on a strict model of a terminal.
+The proofs about `render` are about the bytes that it returns, as a strict terminal reads them. That terminal is written out in core/screen.stet, and what a document should show is in core/span.stet. That real terminals behave like it isn't proved. The proofs cover the calls that return, and don't rule out a panic.
 
 Proved, for every theme, terminal and document:
-- No command uses a color, an emphasis or a link that the terminal didn't declare.
-- The commands end in the default style, with no link open.
-- Printed text has no control characters, and a link's address has only visible ASCII.
-- A change of style reaches exactly the look that it's meant to. One sequence is sent for a change of look, one for a change of link, and none if nothing changes.
-- Each sheet checks every pair of distinct roles as it's made, and reports exactly those that fail. A pair that passes has different markers, or different looks whatever each is nested in.
-- A role's text color passes the contrast test against its background, alone or nested. The terminal's own two default colors are taken to pass.
+- Output uses no color, emphasis or link that the terminal didn't declare, is never both bold and dim, and is all ASCII under `ascii_only`.
+- It ends in the default style, with no link open and no sequence unfinished.
+- The screen shows exactly the document's text, markers and addresses, in order, each in the look and link of the spans around it. A role inherits what its style leaves out, except a color or dim that would hide its text.
+- Each control character in text becomes an escape in printable ASCII, and the rest is left alone. The only control characters in the output are line breaks and the package's own sequences. A link's address has only visible ASCII.
+- Every sequence changes something. At most one for the look and one for the link come before each piece of text, or at the end.
+- All text is at least 0.15 from its background as it's drawn, whether normal, bold or dim. The terminal's own two default colors are taken to pass, unless they're dimmed.
+- A role that isn't in a `distinct` group has no marker, and keeps its style if the terminal has it and it's legible. No role gets a marker but its own.
+- Each sheet checks every pair of distinct roles as it's made, and reports exactly those that fail. In any nesting of the theme's roles, a pair that passes differs in emphasis, or by 0.07 in its text's color or its background, or has markers that differ where they meet the content, whatever is written around them. That doesn't say where each role ends: `'a'b'c'` may be two quoted pieces, or one inside another.
+- `new_lossy` fails only for a malformed theme, `new` only for that or a collision, and `render` only for a role that the theme lacks.
 
 Only tested:
-- That `render` gives each piece of text the look, markers and link of the spans around it, and that no sequence holds a code that it could do without.
-- Which characters are left as they are, and how the others are spelled.
-- The measures of "nearest", "different" and "enough contrast", which the proofs take as given.
+- How a color becomes a point in Oklab, and how bold and dim change it. The proofs take those as given, and the tests compare them with a second version in tests/eye.tests.
+- That a substitute is the nearest color or emphasis, and that a distinct role stays as near to its own style as it can.
 - That fallbacks come in the order above, and that collisions aren't reported needlessly. Roles that keep their default markers don't collide, unless their names look alike, and nor do four roles on a terminal with bold and underline.
+- How a marker is written, and which markers a reader takes for blank or for the same, ignoring spacing and encoding.
+- How each escape is spelled, which characters of a URL are percent-encoded, and that error messages are safe to print.
+- That no sequence holds a code that it could do without.
