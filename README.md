@@ -61,7 +61,7 @@ The proofs about `render` are about the bytes that it returns, as a strict termi
 Proved, for every theme, terminal and document:
 - Output uses no color, emphasis or link that the terminal didn't declare, is never both bold and dim, and is all ASCII under `ascii_only`.
 - It ends in the default style, with no link open and no sequence unfinished.
-- The screen shows exactly the document's text, markers and addresses, in order, each in the look and link of the spans around it. A role inherits what its style leaves out, except a color or dim that would hide its text.
+- The screen shows exactly the document's text, markers and addresses, in order, each in the look and link of the spans around it. A role inherits what its fitted style leaves out, though it may give up colors or dim if together they'd hide its text.
 - Each control character in text becomes an escape in printable ASCII, and the rest is left alone. The only control characters in the output are line breaks and the package's own sequences. A link's address has only visible ASCII.
 - Every sequence changes something. At most one for the look and one for the link come before each piece of text, or at the end.
 - All text is at least 0.15 from its background as it's drawn, whether normal, bold or dim. The terminal's own two default colors are taken to pass, unless they're dimmed.
