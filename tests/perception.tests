@@ -182,6 +182,15 @@ test "a role isn't dimmed into its rival" (seed: u64) {
   })
 }
 
+test "bold white isn't told from plain bold just because bold may brighten it" {
+  terminal = Terminal.of(:ansi16)
+  bold = Style { weight: :bold }
+  theme = theme_of([bold, Style { ..bold, foreground: termstyle.white }], ["a", "b"])
+  sheet = Sheet.new(theme, terminal)
+  (a, b) = (paint_of(["a"], sheet, terminal), paint_of(["b"], sheet, terminal))
+  expect can_tell_apart(a, b, Terminal { ..terminal, bold_brightens: each(true, false) })
+}
+
 test "two colors collide if they're under 0.07 apart, and not otherwise" (seed: u64) {
   var rng = random.new(seed)
   terminal = Terminal { colors: :true_color }
