@@ -18,7 +18,7 @@ spec fn look_within(roles: [Text], assignment: Assignment, terminal: Terminal) -
 }
 
 // What it means to a reader that a sheet keeps two roles apart: whatever each of them is nested in,
-// they have different looks or different markers.
+// they have different looks or different markers. That's so whether or not bold does brighten.
 pub proof fn differ_when_nested(
   assignment: Assignment,
   pair: RolePair,
@@ -30,10 +30,9 @@ pub proof fn differ_when_nested(
   require all_allowed(assignment.styles, assignment.surroundings, terminal)
   require assignment.keeps_apart(pair, terminal)
 
+  spec first = look_within(around_first + [pair.first], assignment, terminal)
+  spec second = look_within(around_second + [pair.second], assignment, terminal)
   claim markers_differ(pair.first, pair.second, assignment.markers)
-    or look_different(
-      look_within(around_first + [pair.first], assignment, terminal),
-      look_within(around_second + [pair.second], assignment, terminal),
-      terminal,
-    )
+    or (look_different(first, second, terminal)
+      and look_different(first, second, Terminal { ..terminal, bold_brightens: false }))
 }

@@ -1,6 +1,6 @@
 // Judges the colors that reach the screen by the measures in NOTES.md.
 import random { Rng }
-import termstyle { Color, ColorDepth, Role, RolePair, Sheet, Span, Style, Terminal, Theme }
+import termstyle { Color, ColorDepth, Role, RolePair, Sheet, Span, Style, Terminal, Theme, Weight }
 import ./eye { can_read, can_tell_apart, chroma, color_distance, rounding, split }
 import ./screen { Paint, display }
 
@@ -43,6 +43,12 @@ fn expect_readable(theme: Theme, terminal: Terminal) {
   }
 }
 
+// Whether a reader can tell the two apart, both where bold brightens and where it doesn't.
+fn can_always_tell_apart(a: Paint, b: Paint, terminal: Terminal) -> Bool {
+  can_tell_apart(a, b, terminal)
+    and can_tell_apart(a, b, Terminal { ..terminal, bold_brightens: false })
+}
+
 fn expect_apart_or_reported(theme: Theme, terminal: Terminal) {
   sheet = Sheet.new_lossy(theme, terminal)
   names = theme.distinct[0]
@@ -50,7 +56,7 @@ fn expect_apart_or_reported(theme: Theme, terminal: Terminal) {
   for i, first in names {
     for j in i + 1..names.size {
       expect sheet.collisions.has(RolePair { first, second: names[j] })
-        or paints[i].all(a => paints[j].all(b => can_tell_apart(a, b, terminal)))
+        or paints[i].all(a => paints[j].all(b => can_always_tell_apart(a, b, terminal)))
     }
   }
 }
@@ -189,6 +195,19 @@ test "bold white isn't told from plain bold just because bold may brighten it" {
   sheet = Sheet.new(theme, terminal)
   (a, b) = (paint_of(["a"], sheet, terminal), paint_of(["b"], sheet, terminal))
   expect can_tell_apart(a, b, Terminal { ..terminal, bold_brightens: each(true, false) })
+}
+
+// Here one is a named color, and the other is what that's drawn as, either plain or brightened.
+test "roles can be told apart whether or not bold brightens" (seed: u64, weights: [Weight?; 2]) {
+  var rng = random.new(seed)
+  terminal = Terminal { ..any_terminal(edit rng), bold: true, bold_brightens: true }
+  index = rng.below(8)
+  styles = [
+    Style { foreground: :palette(u8(index)), weight: weights[0] },
+    Style { foreground: :rgb(terminal.named_colors[index + 8 * rng.below(2)]), weight: weights[1] },
+    Style { weight: :bold },
+  ]
+  expect_apart_or_reported(theme_of(styles, ["a", "b"]), terminal)
 }
 
 test "two colors collide if they're under 0.07 apart, and not otherwise" (seed: u64) {
