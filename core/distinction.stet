@@ -1,35 +1,41 @@
 // When a reader can tell two styles apart, and how to keep it so under nesting.
-import ./abilities { Color, Terminal }
+import ./abilities { Color, Layer, Terminal }
 import ./shade { ShadeRange }
 import ./style { Look, Style, Weight }
 import ./surroundings { Surroundings }
 
 // Whether a reader can tell the two apart. Colors are compared as they're drawn, so two codes for
-// much the same color don't count, and nor does dim white beside gray.
+// much the same color don't count, and nor does dim white beside gray. Bold only may brighten a
+// color, so bold text has to differ both when it does and when it doesn't.
 pub fn look_different(a: Look, b: Look, terminal: Terminal) -> Bool {
   claim if a == b { not result }
+  spec a_plain = terminal.shade(a.foreground, :foreground)
+  spec b_plain = terminal.shade(b.foreground, :foreground)
   claim result
     == (a.italic != b.italic
       or a.underline != b.underline
       or a.strikethrough != b.strikethrough
       or (a.weight == :bold) != (b.weight == :bold)
-      or a.ink(terminal).squared_distance(b.ink(terminal)) >= 70 * 70
+      or (a.ink(terminal).squared_distance(b.ink(terminal)) >= 70 * 70
+        and (a.weight != :bold or a_plain.squared_distance(b_plain) >= 70 * 70))
       or a.paper(terminal).squared_distance(b.paper(terminal)) >= 70 * 70)
 
   a.italic != b.italic
     or a.underline != b.underline
     or a.strikethrough != b.strikethrough
     or strokes_differ(a, b, terminal)
-    or backgrounds_differ(a.background, b.background, terminal)
+    or colors_differ(a.background, b.background, :background, terminal)
 }
 
 fn strokes_differ(a: Look, b: Look, terminal: Terminal) -> Bool {
   if (a.weight == :bold) != (b.weight == :bold) { return true }
-  a != b and a.ink(terminal).differs_from(b.ink(terminal))
+  a != b
+    and a.ink(terminal).differs_from(b.ink(terminal))
+    and (a.weight != :bold or colors_differ(a.foreground, b.foreground, :foreground, terminal))
 }
 
-fn backgrounds_differ(a: Color, b: Color, terminal: Terminal) -> Bool {
-  a != b and terminal.shade(a, :background).differs_from(terminal.shade(b, :background))
+fn colors_differ(a: Color, b: Color, layer: Layer, terminal: Terminal) -> Bool {
+  a != b and terminal.shade(a, layer).differs_from(terminal.shade(b, layer))
 }
 
 // Whether text in this style could have the look, in some nesting.
@@ -54,7 +60,9 @@ pub fn always_differ(a: Style, b: Style, around: Surroundings, terminal: Termina
     or are_opposite(a.underline, b.underline)
     or are_opposite(a.strikethrough, b.strikethrough)
     or strokes_always_differ(a, b, around, terminal)
-    or (a.background is some(x) and b.background is some(y) and backgrounds_differ(x, y, terminal))
+    or (a.background is some(x)
+      and b.background is some(y)
+      and colors_differ(x, y, :background, terminal))
 }
 
 fn are_opposite(a: Bool?, b: Bool?) -> Bool { a is not none and b is not none and a != b }
@@ -71,12 +79,14 @@ fn strokes_always_differ(a: Style, b: Style, around: Surroundings, terminal: Ter
   }
 
   if a.weight is some(x) and b.weight is some(y) and (x == :bold) != (y == :bold) { return true }
-  if a.foreground is none or b.foreground is none { return false }
+  a_color = a.foreground else return false
+  b_color = b.foreground else return false
   Weight.all.all(a_weight => Weight.all.all(b_weight => {
     not may_have(a, a_weight, around, terminal)
       or not may_have(b, b_weight, around, terminal)
       or (a_weight == :bold) != (b_weight == :bold)
-      or inks(a, a_weight, around, terminal).differs_from(inks(b, b_weight, around, terminal))
+      or (inks(a, a_weight, around, terminal).differs_from(inks(b, b_weight, around, terminal))
+        and (a_weight != :bold or colors_differ(a_color, b_color, :foreground, terminal)))
   }))
 }
 

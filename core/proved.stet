@@ -1,7 +1,7 @@
 // A law that spans several of the package's functions. This file is only here for its proof.
 import ./abilities { Terminal }
 import ./assignment { Assignment, all_allowed, all_usable }
-import ./distinction { look_different }
+import ./distinction { look_different, may_look }
 import ./marker { markers_differ }
 import ./style { Look }
 import ./theme { RolePair }
@@ -35,4 +35,17 @@ pub proof fn differ_when_nested(
   claim markers_differ(pair.first, pair.second, assignment.markers)
     or (look_different(first, second, terminal)
       and look_different(first, second, Terminal { ..terminal, bold_brightens: false }))
+
+  if not markers_differ(pair.first, pair.second, assignment.markers) {
+    prove may_look(assignment.styles[pair.first], first, assignment.surroundings, terminal)
+    prove may_look(assignment.styles[pair.second], second, assignment.surroundings, terminal)
+    prove look_different(first, second, terminal)
+    differ_unbrightened(first, second, terminal)
+  }
+}
+
+proof fn differ_unbrightened(a: Look, b: Look, terminal: Terminal) {
+  require look_different(a, b, terminal)
+
+  claim look_different(a, b, Terminal { ..terminal, bold_brightens: false })
 }
