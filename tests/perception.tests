@@ -133,6 +133,13 @@ test "text can be read, whatever the theme, the terminal and the nesting" (seed:
   expect_readable(theme_of(styles, ["a", "b"]), any_terminal(edit rng))
 }
 
+test "black on gray is kept where there's no bold to turn it gray" {
+  terminal = Terminal { colors: :ansi16 }
+  theme = theme_of([Style { foreground: termstyle.black, background: :palette(8) }])
+  expect paint_of(["a"], Sheet.new(theme, terminal), terminal)
+    == Paint { foreground: [0], background: [8] }
+}
+
 const no_emphasis_to_add = Terminal { colors: :ansi256, dim: true }
 
 test "dim text fades toward its own background" {
