@@ -49,11 +49,22 @@ internal fn Look.paper(self, terminal: Terminal) -> Shade {
   terminal.shade(@background, :background)
 }
 
+// Whether the text is 0.15 from its background, as it's drawn.
+spec fn Look.has_contrast(self, terminal: Terminal) -> Bool {
+  @ink(terminal).squared_distance(@paper(terminal)) >= 150 * 150
+}
+
 // Whether the text can be read. The terminal's defaults are trusted, unless they're dimmed.
 internal fn Look.is_legible(self, terminal: Terminal) -> Bool {
   claim if result and (@foreground != :default or @background != :default or @weight == :dim) {
-    @ink(terminal).squared_distance(@paper(terminal)) >= 150 * 150
+    @has_contrast(terminal) and @has_contrast(Terminal { ..terminal, bold_brightens: false })
   }
+
+  // Text is only refused if it would be hidden as it is, or in a weight that it could be given.
+  claim result
+    or not @has_contrast(terminal)
+    or not Look { ..self, weight: :normal }.has_contrast(terminal)
+    or (terminal.bold and not Look { ..self, weight: :bold }.has_contrast(terminal))
 
   terminal.is_legible(@foreground, @background)
     and (@weight != :dim or @ink(terminal).is_legible_on(@paper(terminal)))
