@@ -16,7 +16,7 @@
 
 ## Other rules that a user would notice
 - Two colors are alike if they're under 0.07 apart in Oklab, and text needs 0.15 from its background. Text with less gets the nearest color that has enough, even if the terminal could show the one that was asked for.
-- Bold may or may not brighten the first 8 colors, unless `bold_brightens` is false, so distinct roles have to differ both ways.
+- Bold may or may not brighten the first 8 colors, unless `bold_brightens` is false, so distinct roles have to differ both ways. On a terminal with bold, those colors also have to be legible both ways, even in a role that isn't bold, so black on gray is replaced.
 - Dim counts as three fifths of a color and two fifths of the background that it's drawn on, so dim white on black is like gray. Dim text needs its 0.15 after that, and isn't dim if no color has enough.
 - A clear color isn't replaced by a gray, or a gray by a color, while there's another choice. With 256 colors, the first 16 are never substitutes.
 - Missing bold, italic or underline becomes underline, or else bold. Missing strikethrough becomes dim, and missing dim is dropped.

@@ -83,9 +83,10 @@ internal fn Terminal.shade(self, color: Color, layer: Layer) -> Shade {
   })
 }
 
+// A terminal without bold is never sent it, so nothing is brightened there.
 internal fn Terminal.bold_shade(self, color: Color) -> Shade {
   match color {
-    :palette(index) if @bold_brightens and index < 8 => Shade.of(@named_colors[index + 8])
+    :palette(index) if @bold and @bold_brightens and index < 8 => Shade.of(@named_colors[index + 8])
     else => @shade(color, :foreground)
   }
 }

@@ -42,7 +42,7 @@ test "a pipe has no abilities, and NO_COLOR leaves the emphasis" {
 }
 
 test "the named colors are xterm's, and bold brightens the first eight" {
-  terminal = Terminal {}
+  terminal = Terminal { bold: true }
   for index, rgb in terminal.named_colors {
     // The bits of a color's number are its red, green and blue. Four colors don't follow that.
     channels = (index & 1) * 0x10000 + ((index >> 1) & 1) * 0x100 + ((index >> 2) & 1)
