@@ -24,6 +24,28 @@ test "a nested role inherits from the outer one, which then resumes" {
   expect render(spans, Terminal.of(:plain)) == "no a.txt!"
 }
 
+// An x in one style, inside another.
+fn nested(outer: Style, inner: Style, terminal: Terminal) -> Text {
+  roles: List<Role> = [Role { name: "outer", style: outer }, Role { name: "inner", style: inner }]
+  spans: List<Span> = [:role("outer", [:role("inner", [:text("x")])])]
+  Sheet.new(Theme { roles }, terminal).render(spans).replace("\u{1b}", "^")
+}
+
+test "a weight that the terminal lacks doesn't give way to its opposite" {
+  (bold, dim) = (Style { weight: :bold }, Style { weight: :dim })
+  expect nested(bold, dim, Terminal.of(:ansi16)) == "x"
+  expect nested(dim, bold, Terminal { dim: true }) == "x"
+  expect nested(bold, dim, Terminal { bold: true, dim: true, foreground: 0x333333 }) == "x"
+}
+
+test "missing italic isn't replaced by something that the role ruled out" {
+  dim_italic = Style { italic: true, weight: :dim }
+  expect nested(Style {}, dim_italic, Terminal { bold: true, dim: true }) == "^[2mx^[0m"
+
+  not_underlined = Style { italic: true, underline: false }
+  expect nested(Style {}, not_underlined, Terminal.of(:ansi16)) == "^[1mx^[0m"
+}
+
 test "nothing is sent for empty spans, or between spans that look the same" {
   expect render([]) == ""
   expect render([:role("warning", [:role("path", []), :text("")])]) == ""
