@@ -11,6 +11,17 @@ pub fn nearest_style(wanted: Style, terminal: Terminal) -> Style {
   claim is_usable(result, terminal)
   claim if is_usable(wanted, terminal) { result == wanted }
 
+  // Wherever it's nested, it has no weight but the one that was asked for, and nothing that was
+  // turned off.
+  claim every look: Look {
+    if look.follows(result) {
+      (wanted.weight is none or wanted.weight == look.weight or look.weight == :normal)
+        and not (wanted.italic == false and look.italic)
+        and not (wanted.underline == false and look.underline)
+        and not (wanted.strikethrough == false and look.strikethrough)
+    }
+  }
+
   // Dim is given up before the colors are, if no color can be read with it.
   style = nearest_emphasis(wanted, terminal)
   if with_nearest_colors(style, terminal) is some(colored) { return colored }
