@@ -19,7 +19,7 @@
 - Bold may or may not brighten the first 8 colors, unless `bold_brightens` is false, so distinct roles have to differ both ways. On a terminal with bold, those colors also have to be legible both ways, even in a role that isn't bold, so black on gray is replaced.
 - Dim counts as three fifths of a color and two fifths of the background that it's drawn on, so dim white on black is like gray. Dim text needs its 0.15 after that, and isn't dim if no color has enough.
 - A clear color isn't replaced by a gray, or a gray by a color, while there's another choice. With 256 colors, the first 16 are never substitutes.
-- Missing bold, italic or underline becomes underline, or else bold. Missing strikethrough becomes dim, and missing dim is dropped.
+- Missing bold, italic or underline becomes underline, or else bold. Missing strikethrough becomes dim. None of those is used if the role's own style rules it out. A role whose weight is missing has the normal one, so dim text in a bold heading isn't bold.
 - A distinct role is also kept from looking like ordinary text when it isn't nested, unless its style is only dim, gray or empty. If that can't be done, it isn't a collision.
 - Roles whose marker is off choose their styles first. The search is greedy, so with overlapping groups it may report a collision that another choice would avoid.
 - A marker has to be visible on both sides. It's ordinary text, so user text can imitate one.

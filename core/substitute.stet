@@ -25,14 +25,16 @@ pub fn nearest_style(wanted: Style, terminal: Terminal) -> Style {
   // Dim is given up before the colors are, if no color can be read with it.
   style = nearest_emphasis(wanted, terminal)
   if with_nearest_colors(style, terminal) is some(colored) { return colored }
-  if with_nearest_colors(undimmed(style), terminal) is some(colored) { return colored }
+  if with_nearest_colors(undimmed(style, wanted), terminal) is some(colored) { return colored }
 
   colorless = Style { ..style, foreground: none, background: none }
-  if colorless.alone().is_legible(terminal) { colorless } else { undimmed(colorless) }
+  if colorless.alone().is_legible(terminal) { colorless } else { undimmed(colorless, wanted) }
 }
 
-fn undimmed(style: Style) -> Style {
-  if style.weight == :dim { Style { ..style, weight: none } } else { style }
+// Only a role that asked for no weight goes back to inheriting one.
+fn undimmed(style: Style, wanted: Style) -> Style {
+  if style.weight != :dim { return style }
+  Style { ..style, weight: if wanted.weight is none { none } else { :normal } }
 }
 
 // What's added to a style that's taken, in the order that it's tried. Taking emphasis away comes
@@ -127,11 +129,13 @@ fn unless_inherited(color: Color, wanted: Color?) -> Color? {
   if wanted is none and color == :default { none } else { color }
 }
 
-// Underline stands in for bold or italic, bold for underline or italic, and dim for strikethrough.
+// Underline stands in for bold or italic, bold for underline or italic, and dim for strikethrough,
+// unless the role rules that out. A missing weight becomes normal, or its opposite could be
+// inherited.
 fn nearest_emphasis(wanted: Style, terminal: Terminal) -> Style {
   var style = wanted, lacks_stress = false
   if wanted.weight == :bold and not terminal.bold {
-    style.weight = none
+    style.weight = :normal
     lacks_stress = true
   }
 
@@ -145,15 +149,15 @@ fn nearest_emphasis(wanted: Style, terminal: Terminal) -> Style {
     lacks_stress = true
   }
 
-  if wanted.weight == :dim and not terminal.dim { style.weight = none }
+  if wanted.weight == :dim and not terminal.dim { style.weight = :normal }
   if wanted.strikethrough == true and not terminal.strikethrough {
     style.strikethrough = none
-    if terminal.dim and style.weight is none { style.weight = :dim }
+    if terminal.dim and wanted.weight is none { style.weight = :dim }
   }
 
-  if lacks_stress and terminal.underline {
+  if lacks_stress and terminal.underline and wanted.underline != false {
     style.underline = true
-  } else if lacks_stress and terminal.bold {
+  } else if lacks_stress and terminal.bold and wanted.weight is none {
     style.weight = :bold
   }
 

@@ -3,14 +3,15 @@ test "emphasis that the terminal lacks is replaced by the nearest that it has" {
   bold = Style { weight: :bold }
   underline = Style { underline: true }
   dim = Style { weight: :dim }
+  normal = Style { weight: :normal }
   expect nearest_style(italic, Terminal { italic: true, underline: true }) == italic
   expect nearest_style(italic, Terminal { bold: true, underline: true }) == underline
   expect nearest_style(italic, Terminal { bold: true }) == bold
-  expect nearest_style(bold, Terminal { underline: true }) == underline
+  expect nearest_style(bold, Terminal { underline: true }) == Style { ..normal, underline: true }
   expect nearest_style(underline, Terminal { bold: true }) == bold
   expect nearest_style(Style { strikethrough: true }, Terminal { dim: true }) == dim
-  expect nearest_style(dim, Terminal { bold: true, underline: true }) == Style {}
-  expect nearest_style(bold, Terminal {}) == Style {}
+  expect nearest_style(dim, Terminal { bold: true, underline: true }) == normal
+  expect nearest_style(bold, Terminal {}) == normal
 }
 
 test "colors are dropped where there are none, and the emphasis stays" {
@@ -47,6 +48,8 @@ test "bold isn't given up for a strikethrough that the terminal lacks" {
 test "a color that can only be read without dim is kept" {
   terminal = Terminal { colors: :ansi16, dim: true, named_colors: [0x333333; 16] }
   expect nearest_style(Style { foreground: :palette(1), weight: :dim }, terminal)
+    == Style { foreground: :palette(1), weight: :normal }
+  expect nearest_style(Style { foreground: :palette(1), strikethrough: true }, terminal)
     == Style { foreground: :palette(1) }
 }
 
