@@ -120,6 +120,18 @@ test "a marker has to be visible on both sides" {
   expect Sheet.new(theme_of([:around("*", blank)]), Terminal {}) fails :blank_marker("a")
 }
 
+test "an empty braille cell, a format character or a bare accent isn't a visible marker" {
+  blank = each("\u{2800}", "\u{fff9}", "\u{301}")
+  expect Sheet.new(theme_of([:around(blank, "*")]), Terminal {}) fails :blank_marker("a")
+  expect Sheet.new(theme_of([:around("*", blank)]), Terminal {}) fails :blank_marker("a")
+}
+
+test "a character that can't be seen doesn't tell two markers apart" {
+  expect collides(:around("*", "*"), :around("*\u{fff9}", "\u{fffb}*"))
+  expect collides(:around("*", "*"), :around("*\u{2800}", "\u{2800}*"))
+  expect collides(:around("e\u{301}\u{200b}\u{323}", "*"), :around("e\u{301}\u{323}", "*"))
+}
+
 test "a marker can't control the terminal" {
   expect samples([:around("\u{1b}[1m", "»"), :name], Terminal { ascii_only: true })
     == `\x1b[1mx\u{00bb} [b: x]`
