@@ -22,7 +22,7 @@
 - Missing bold, italic or underline becomes underline, or else bold. Missing strikethrough becomes dim. None of those is used if the role's own style rules it out. A role whose weight is missing has the normal one, so dim text in a bold heading isn't bold.
 - A distinct role is also kept from looking like ordinary text when it isn't nested, unless its style is only dim, gray or empty. If that can't be done, it isn't a collision.
 - Roles whose marker is off choose their styles first. The search is greedy, so with overlapping groups it may report a collision that another choice would avoid.
-- A marker has to be visible on both sides. It's ordinary text, so user text can imitate one.
+- A marker has to be visible on both sides, and spaces, empty glyphs, format characters and bare accents don't count. It's ordinary text, so user text can imitate one.
 - Two markers are alike if text around them could make them read the same: one's opening ends with the other's, and one's closing starts with the other's. So `*x*` is like `**x**`, but not like `*_x_*`.
 - A distinct role doesn't inherit a weight or a background that might fade it into a rival. That's judged over the whole range of the theme's backgrounds, so it can be stricter than it needs to be.
 - A nested role doesn't inherit a color, or dim, that would hide its text.

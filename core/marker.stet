@@ -15,7 +15,21 @@ pub type Marker =
 pub type Brackets { pub readonly open: Text, pub readonly close: Text, seen: (Text, Text) }
 
 internal fn Marker.is_blank(self) -> Bool {
-  self is :around(open, close) and (seen(open, false).is_empty() or seen(close, false).is_empty())
+  self is :around(open, close) and not (is_visible(open) and is_visible(close))
+}
+
+// An accent alone isn't enough, since at the start of a line it has nothing to be drawn on.
+fn is_visible(text: Str) -> Bool {
+  SafeText.of(text, false).text.chars.any(c => leaves_ink(c) and unicode.char_width(c) > 0)
+}
+
+fn leaves_ink(c: Char) -> Bool {
+  // Unicode has no property for these, which include the empty braille cell.
+  is_empty_glyph = Int(c) is 0x2800 | 0x13441 | 0x13442 | 0x16fe4 | 0x1d159
+  not is_empty_glyph
+    and not c.is_space()
+    and not unicode.is_default_ignorable(c)
+    and unicode.category(c) != :format
 }
 
 internal fn Marker.brackets(self, role_name: Str, ascii_only: Bool) -> Brackets? {
@@ -77,9 +91,7 @@ fn may_run_together(open: Str, close: Str, other_open: Str, other_close: Str) ->
 // kept apart from their letters, since one marker's accent could land on another's letter.
 fn seen(text: Str, ascii_only: Bool) -> Text {
   shown = unicode.nfkd(SafeText.of(text, ascii_only).text)
-  unicode.words(shown)
-    .map(word => {
-      Text.from_chars(word.char_list().filter(c => not unicode.is_default_ignorable(c)))
-    })
-    .join("")
+
+  // What's left out may have kept two accents from being put in order.
+  unicode.nfd(Text.from_chars(shown.char_list().filter(leaves_ink)))
 }
