@@ -1,7 +1,11 @@
 // A link's address, in a form that can't break out of the escape sequence that carries it.
 
-pub type Address { pub readonly text: Text }
-  claim not @text.is_empty() and every byte in @text.bytes { '!' <= byte <= '~' }
+// Every span in a link holds its address, so the text is shared. Copying it then costs nothing, and
+// nor does comparing it with a copy.
+pub type Address { shared_text: Frozen<Text> }
+  claim not @text().is_empty() and every byte in @text().bytes { '!' <= byte <= '~' }
+
+pub fn Address.text(self) -> Str { @shared_text.value }
 
 // Angle brackets enclose an address where it's shown as text.
 const kept = ascii_set_where(c => c is '!'..='~' and c != '<' and c != '>')
@@ -12,8 +16,8 @@ pub spec fn encoded(url: Str) -> [u8] { url.bytes.percent_encoded(kept, false) }
 // empty URL, which a terminal would take for the end of a link.
 pub fn Address.of(url: Str) -> Address? {
   claim (result is none) == url.is_empty()
-  claim if result is some(address) { address.text == encoded(url) }
+  claim if result is some(address) { address.text() == encoded(url) }
 
   if url.is_empty() { return none }
-  Address { text: url.percent_encode(kept) }
+  Address { shared_text: Frozen.of(url.percent_encode(kept)) }
 }

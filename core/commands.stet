@@ -94,7 +94,7 @@ pub spec fn can_obey(look: Look, codes: [Code], terminal: Terminal) -> Bool {
 }
 
 pub spec fn link_text(link: Address?) -> [u8] {
-  if link is some(address) { address.text } else { [] }
+  if link is some(address) { address.text() } else { [] }
 }
 
 // The codes that take a terminal from one look to another. They either change just what differs, or
@@ -159,7 +159,7 @@ pub fn spell(commands: [Command]) -> Text {
       :print(safe) => output.add(safe.text)
       :line_break => output.push('\n')
       :restyle(codes) => output.add("\u{1b}[{parameters(codes)}m")
-      :link(address) => output.add("\u{1b}]8;;{address?.text else ""}\u{1b}\\")
+      :link(address) => output.add("\u{1b}]8;;{address?.text() else ""}\u{1b}\\")
     }
   }
 

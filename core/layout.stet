@@ -17,7 +17,7 @@ type Frame { rest: [Span], look: Look, link: Address?, ending: Ending }
 type Ending = nothing | marker(Str) | link(Label)
 
 type Label { url: Str, address: Address, start: Size }
-  claim @address.text == encoded(@url)
+  claim @address.text() == encoded(@url)
 
 spec fn Frame.is_supported(self, terminal: Terminal) -> Bool {
   @look.is_supported(terminal) and (@link is none or terminal.links)
@@ -157,11 +157,11 @@ fn close(edit pen: Pen, frame: Frame) {
     :nothing => {}
     :marker(text) => pen.print(text, frame.look, frame.link)
     :link(label) => {
-      proof printable_ascii_is_safe(label.address.text, pen.terminal.ascii_only)
+      proof printable_ascii_is_safe(label.address.text(), pen.terminal.ascii_only)
       if pen.position == label.start {
-        pen.print(label.address.text, frame.look, frame.link)
+        pen.print(label.address.text(), frame.look, frame.link)
       } else if not pen.terminal.links and not pen.has_shown(label.url, label.start) {
-        suffix = " <{label.address.text}>"
+        suffix = " <{label.address.text()}>"
         proof printable_ascii_is_safe(suffix, pen.terminal.ascii_only)
         pen.print(suffix, frame.look, frame.link)
       }

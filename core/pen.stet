@@ -123,7 +123,8 @@ fn restyle(edit commands: List<Command>, edit current: Look, look: Look) {
 }
 
 fn relink(edit commands: List<Command>, edit current: Address?, link: Address?) {
-  if link == current { return }
-  commands.push(:link(link))
+  if link != current { commands.push(:link(link)) }
+
+  // An equal address is kept too, since it's only quick to compare with its own copies.
   current = link
 }

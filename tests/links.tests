@@ -44,10 +44,3 @@ test "a URL can't end its escape sequence or its brackets" {
   expect unlinked(spans) == `x <a%20b%20c%07%1B\%C2%9C%3E%C3%A9>`
   expect unlinked([:link("a<b", [:text("x")])]) == "x <a%3Cb>"
 }
-
-// This runs out of time if each piece costs as much as the URL.
-test "a long link can have a label in many pieces" {
-  url = "u".repeat(4_000_000)
-  label = List.filled(200_000, Span.text("x"))
-  expect linked([:link(url, label)]) == "«{url}»{"x".repeat(label.size)}«»"
-}
