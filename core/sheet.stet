@@ -43,7 +43,7 @@ pub fn Sheet.new(theme: Theme, terminal: Terminal) -> Sheet fails RoleError | Co
     if lossy.collisions.is_empty() {
       succeeds and identical(result, lossy)
     } else {
-      fails Collision
+      fails Collision { pairs } and pairs == lossy.collisions
     }
   } else {
     fails RoleError

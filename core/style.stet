@@ -104,6 +104,7 @@ internal fn Style.inside(self, outer: Look, terminal: Terminal) -> Look {
     }
   }
 
+  claim result.foreground == outer.foreground or result.foreground == @alone().foreground
   claim result.background == outer.background or result.background == @alone().background
   claim result.weight == outer.weight or result.weight == @alone().weight
   claim if @alone().is_legible(terminal) { result.is_legible(terminal) }
