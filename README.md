@@ -63,16 +63,17 @@ Proved, for every theme, terminal and document:
 - It ends in the default style, with no link open and no sequence unfinished.
 - The screen shows exactly the document's text, markers and addresses, in order, each in the look and link of the spans around it. A role inherits what its fitted style leaves out, though it may give up colors or dim if together they'd hide its text.
 - Each control character in text becomes an escape in printable ASCII, and the rest is left alone. The only control characters in the output are line breaks and the package's own sequences. A link's address has only visible ASCII.
-- Every sequence changes something. At most one for the look and one for the link come before each piece of text, or at the end.
-- All text is at least 0.15 from its background as it's drawn, whether normal, bold or dim. The terminal's own two default colors are taken to pass, unless they're dimmed.
-- A role that isn't in a `distinct` group has no marker, and keeps its style if the terminal has it and it's legible. No role gets a marker but its own.
-- Each sheet checks every pair of distinct roles as it's made, and reports exactly those that fail. In any nesting of the theme's roles, a pair that passes differs in emphasis, or by 0.07 in its text's color or its background, or has markers that differ where they meet the content, whatever is written around them. That doesn't say where each role ends: `'a'b'c'` may be two quoted pieces, or one inside another.
+- Every sequence changes something. At most one for the look and one for the link come before each piece of text, or at the end. A space or a line break counts as text, though its color can't be seen.
+- All text is at least 0.15 from its background as it's drawn, whether normal, bold or dim, and whether or not bold brightens it. The terminal's own two default colors are taken to pass, unless they're dimmed.
+- A role that isn't in a `distinct` group has no marker, and keeps its style if the terminal has it and it's legible. On a terminal with bold, it has to be legible in bold too. Wherever it's nested, it has the weight that it asked for or else the normal one, and no emphasis that it turned off. No role gets a marker but its own.
+- Each sheet checks every pair of distinct roles as it's made, and reports exactly those that fail. In any nesting of the theme's roles, a pair that passes differs in emphasis, or by 0.07 in its text's color or its background, or has markers that differ where they meet the content, whatever is written around them. That holds whether or not bold brightens. It's about text whose innermost role is one of the two, and takes dim to keep three fifths of a color. Markers are compared as characters, so a Latin and a Cyrillic a differ, and they needn't show where a role ends: `'a'b'c'` may be two quoted pieces, or one inside another.
 - `new_lossy` fails only for a malformed theme, `new` only for that or a collision, and `render` only for a role that the theme lacks.
 
 Only tested:
 - How a color becomes a point in Oklab, and how bold and dim change it. The proofs take those as given, and the tests compare them with a second version in tests/eye.tests.
 - That a substitute is the nearest color or emphasis, and that a distinct role stays as near to its own style as it can.
-- That fallbacks come in the order above, and that collisions aren't reported needlessly. Roles that keep their default markers don't collide, unless their names look alike, and nor do four roles on a terminal with bold and underline.
+- That fallbacks come in the order above. Roles with different names don't collide if they keep their default markers, unless those could read the same, and nor do four roles on a terminal with bold and underline. Other themes may get a collision that a better search would avoid.
 - How a marker is written, and which markers a reader takes for blank or for the same, ignoring spacing and encoding.
-- How each escape is spelled, which characters of a URL are percent-encoded, and that error messages are safe to print.
+- How each escape is spelled, which characters of a URL are percent-encoded, which role a `RoleError` names, and that error messages are safe to print.
 - That no sequence holds a code that it could do without.
+- That rendering takes time in proportion to the document and its output.
