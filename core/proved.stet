@@ -39,7 +39,6 @@ pub proof fn differ_when_nested(
   if not markers_differ(pair.first, pair.second, assignment.markers) {
     prove may_look(assignment.styles[pair.first], first, assignment.surroundings, terminal)
     prove may_look(assignment.styles[pair.second], second, assignment.surroundings, terminal)
-    prove look_different(first, second, terminal)
     differ_unbrightened(first, second, terminal)
   }
 }
