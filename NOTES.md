@@ -1,13 +1,9 @@
 # Notes
 
 ## Open questions about the spec
-- **Is a line feed or a tab in user text a control character?** Taken as yes, since a line feed lets a file name forge a line of output. Both are shown as escapes, and the author asks for a line break separately.
-- **Whose look does nested text have?** Taken as its innermost role's. So a path in a warning may look like a path in an error, and a role that isn't marked as distinct may look like any other. That can undo a fallback, with no collision reported: if 16 colors make an error red and a warning bold red, a bold `strong` is the same in both, though it differs in true color. The alternative is to forbid an inner role from changing what tells the outer ones apart, which would cost `strong` its bold.
-- **Is a style fitted once, or anew in each nesting?** Taken as once, as it looks alone. So black text is lightened even inside a role with a yellow background, a role with only a white background gets gray text in place of an inherited blue, and `italic: false` doesn't end an underline that stands in for italic. Fitting each nesting would be nearer, but roles could then only be kept apart document by document.
-- **How alike is "identical"?** Taken as "too close for a reader to tell", so #ff0000 and #fe0000 collide. But markers that differ only in look-alike characters, such as a Latin and a Cyrillic a, don't, since that needs Unicode's table of confusables.
-- **How dim is dim?** Taken as three fifths, though terminals keep from a half to two thirds. So dim ordinary text and #989898 count as distinct, and are the same on a terminal that keeps two thirds. The alternatives are a field in `Terminal`, or allowing for the whole range, which would mean more fallbacks.
-- **Does a line break have a style?** Taken as yes, like a space, so a bold role that holds only a line break is sent bold and a reset around it. Likewise, a line break alone is a link's label, which can't be clicked. The alternative is to send nothing for what can't be seen.
-- **Do markers have to show where each role ends?** Taken as no: they only have to differ where they meet a role's content. A marker that opens with what a marker closes with can still be misread, as `'a'b'c'` may be two quoted pieces or one inside another. Refusing those would rule out quotes as markers.
+- **Does a marked role that holds only line breaks have content?** Taken as yes, but none that a line shows. So once it's wrapped, its lines are empty and its markers appear nowhere, like the empty line inside a warning. The alternative is to show it as a role with no content, on one of its lines.
+- **Is a space with an accent on it a space?** Taken as no, since a reader sees one character. A line doesn't end there, and it's never dropped.
+- **Does an accent join the escape before it?** Taken as no, since an escape is as wide as it's spelled. The accent is a character of no width. A terminal may still join them, and if it makes a keycap of an escape's last digit, that takes a column more than was counted.
 
 ## Rules that must always hold
 1. My terminal is never sent a color, an emphasis or a link that it didn't declare.
@@ -16,15 +12,31 @@
 4. Text from outside can't control my terminal. Its control characters are shown, and the rest of it is left alone.
 5. Each piece of text appears in its role's look, and no escape sequence is sent that changes nothing.
 6. A substituted color never makes text vanish into its background.
+7. No line of a wrapped document or a table is wider than I asked for.
+8. Wrapping and tables lose nothing but the spaces at a wrap. Everything else appears once, in order, with the look and link that ordinary rendering gives it.
+9. Each of their lines, printed alone, keeps rules 1 to 6.
 
 ## Other rules that a user would notice
+### Decided by the owner
+- A line feed or a tab in user text is a control character, since a line feed lets a file name forge a line of output. Both are shown as escapes, and the author asks for a line break separately.
+- Nested text has its innermost role's look. So a path in a warning may look like a path in an error, and a role that isn't marked as distinct may look like any other. That can undo a fallback, with no collision reported: if 16 colors make an error red and a warning bold red, a bold `strong` is the same in both.
+- A style is fitted once, as it looks alone. So black text is lightened even inside a role with a yellow background, a role with only a white background gets gray text in place of an inherited blue, and `italic: false` doesn't end an underline that stands in for italic.
+- "Identical" means too close for a reader to tell, so #ff0000 and #fe0000 collide. Markers that differ only in look-alike characters, such as a Latin and a Cyrillic a, don't.
+- Dim is three fifths, though terminals keep from a half to two thirds. So dim ordinary text and #989898 count as distinct.
+- A line break has a style, like a space, so a bold role that holds only a line break is rendered with bold and a reset around it. Likewise, a line break alone is a link's label.
+- Markers only have to differ where they meet a role's content, and needn't show where it ends. `'a'b'c'` may be two quoted pieces, or one inside another.
+- The search for styles is greedy, so it may report a collision that another choice would avoid, as with overlapping groups or markers that are alike.
+- A URL's scheme isn't checked.
+- A distinct role's fallback may add emphasis that the role turned off.
+
+### Styles, markers and links
 - Two colors are alike if they're under 0.07 apart in Oklab, and text needs 0.15 from its background. Text with less gets the nearest color that has enough, even if the terminal could show the one that was asked for.
 - Bold may or may not brighten the first 8 colors, unless `bold_brightens` is false, so distinct roles have to differ both ways. On a terminal with bold, those colors also have to be legible both ways, even in a role that isn't bold, so black on gray is replaced.
 - Dim counts as three fifths of a color and two fifths of the background that it's drawn on, so dim white on black is like gray. Dim text needs its 0.15 after that, and isn't dim if no color has enough.
 - A clear color isn't replaced by a gray, or a gray by a color, while there's another choice. With 256 colors, the first 16 are never substitutes.
 - Missing bold, italic or underline becomes underline, or else bold. Missing strikethrough becomes dim. None of those is used if the role's own style rules it out. A role whose weight is missing has the normal one, so dim text in a bold heading isn't bold.
 - A distinct role is also kept from looking like ordinary text when it isn't nested, unless its style is only dim, gray or empty. If that can't be done, it isn't a collision.
-- Roles whose marker is off choose their styles first. The search is greedy, so it may report a collision that another choice would avoid, as with overlapping groups or markers that are alike.
+- Roles whose marker is off choose their styles first.
 - A marker has to be visible on both sides, and spaces, empty glyphs, format characters and bare accents don't count. It's ordinary text, so user text can imitate one.
 - Two markers are alike if text around them could make them read the same: one's opening ends with the other's, and one's closing starts with the other's. So `*x*` is like `**x**`, but not like `*_x_*`.
 - A distinct role doesn't inherit a weight or a background that might fade it into a rival. That's judged over the whole range of the theme's backgrounds, so it can be stricter than it needs to be.
@@ -32,4 +44,13 @@
 - Marks that reorder text, and the line and paragraph separators, count as control characters. So do U+10FE80 to U+10FEFF, which stand for a file name's bytes that aren't UTF-8. A backslash isn't escaped.
 - A line break never has a background color, which would fill the next line on many terminals.
 - The innermost link wins. A link with no label shows its URL, one with no URL is just its label, and a URL isn't repeated after a label that equals it.
-- Spaces, angle brackets, control characters and anything outside ASCII are percent-encoded in a URL. Its scheme isn't checked.
+- Spaces, angle brackets, control characters and anything outside ASCII are percent-encoded in a URL.
+
+### Fitting to a width
+- Whether a link's address is shown is settled before wrapping, so a broken label that equals its URL still isn't followed by it. A shown address is broken like any other word.
+- A run of spaces carries on across the edges of roles and links, but a marked role with no content ends it. A role whose content is all dropped at a wrap shows no markers.
+- Spaces that follow only opening markers begin their line. A space in a marker is never a place to wrap.
+- A character of no width still counts as one: spaces after it don't begin the line, and a table pads up to it.
+- Characters of ambiguous width take one column. Under `ascii_only`, each escape in a flag or a joined emoji is a character of its own.
+- An empty document needs a width of 0, so a negative width always fails, except for a table with no rows.
+- A column keeps its width even if its cells wrap to less, and one of no width still has its gaps. A cell's own spaces aren't padding, so a line may end in them. Alignments beyond the last column are ignored.
