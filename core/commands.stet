@@ -66,12 +66,7 @@ pub spec fn never_mix_weights(start: Look, codes: [Code]) -> Bool {
     and (last is not :weight(:bold | :dim) or after_codes(start, earlier).weight == :normal)
 }
 
-// What the commands are meant to do to a screen.
-pub spec fn played(commands: [Command], terminal: Terminal) -> Screen {
-  last = commands.last() else return Screen {}
-  play(played(commands[..commands.size - 1], terminal), last, terminal)
-}
-
+// What a command is meant to do to a screen.
 pub spec fn play(screen: Screen, command: Command, terminal: Terminal) -> Screen {
   if screen.reading is not :text { return screen }
   match command {
@@ -140,30 +135,30 @@ fn add_changes(edit codes: List<Code>, from: Look, to: Look) {
   if from.background != to.background { codes.push(:background(to.background)) }
 }
 
-pub fn spell(commands: [Command]) -> Text {
+// Whether the only control characters are line feeds and the starts of sequences. The screen reads
+// bytes, so it doesn't know those outside ASCII.
+pub spec fn is_harmless(output: Str) -> Bool {
+  every c in output.chars { c is '\n' | '\u{1b}' or not is_control(c) }
+}
+
+pub fn spell(edit output: Text, command: Command) {
   claim every terminal: Terminal {
-    if played(commands, terminal).reading is :text {
-      Screen {}.receive(result, terminal) == played(commands, terminal)
-    }
+    meant = play(Screen {}.receive(old output, terminal), command, terminal)
+    if meant.reading is :text { Screen {}.receive(output, terminal) == meant }
   } by {
-    spelling_is_obeyed(commands, terminal)
+    spelling_is_obeyed(old output, command, terminal)
   }
 
-  claim every c in result.chars { c is '\n' | '\u{1b}' or not is_control(c) }
+  claim if is_harmless(old output) { is_harmless(output) }
 
-  var output = ""
-  for at, command in commands {
-    invariant output == commands[..at].flat_map(spelled)
-
-    match command {
-      :print(safe) => output.add(safe.text)
-      :line_break => output.push('\n')
-      :restyle(codes) => output.add("\u{1b}[{parameters(codes)}m")
-      :link(address) => output.add("\u{1b}]8;;{address?.text() else ""}\u{1b}\\")
-    }
+  match command {
+    :print(safe) => output.add(safe.text)
+    :line_break => output.push('\n')
+    :restyle(codes) => output.add("\u{1b}[{parameters(codes)}m")
+    :link(address) => output.add("\u{1b}]8;;{address?.text() else ""}\u{1b}\\")
   }
 
-  output
+  prove output == old output + spelled(command)
 }
 
 fn parameters(codes: [Code]) -> Text {

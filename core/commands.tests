@@ -20,6 +20,9 @@ test change {
 
 test "a change of style is one sequence" {
   text = SafeText.of("hi", false)
-  expect spell([:restyle([:weight(:bold), :underline(true)]), :print(text), :line_break])
-    == "\u{1b}[1;4mhi\n"
+  var output = ""
+  spell(edit output, :restyle([:weight(:bold), :underline(true)]))
+  spell(edit output, :print(text))
+  spell(edit output, :line_break)
+  expect output == "\u{1b}[1;4mhi\n"
 }

@@ -1,10 +1,11 @@
-// Turns nested spans into a terminal's commands.
+// Turns nested spans into a flat list of pieces.
 import ./abilities { Terminal }
 import ./address { Address, encoded }
 import ./assignment { Assignment }
-import ./commands { Command, link_text, played }
-import ./pen { Pen }
-import ./safe_text { made_safe, printable_ascii_is_safe }
+import ./commands { link_text }
+import ./marker { Brackets }
+import ./piece { Content, Piece, all_suit, filled, read_as }
+import ./safe_text { made_safe, never_shrinks, printable_ascii_is_safe }
 import ./screen { Cell, painted, text_of }
 import ./span { Span, after_label, are_known, cells_of, is_known, span_cells }
 import ./style { Look }
@@ -14,10 +15,12 @@ import ./theme { RoleError }
 type Frame { rest: [Span], look: Look, link: Address?, ending: Ending }
 
 // What's left to do when a span's content has been shown.
-type Ending = nothing | marker(Str) | link(Label)
+type Ending = nothing | marker(read Brackets) | link(Label)
 
-type Label { url: Str, address: Address, start: Size }
+type Label { url: Str, address: Address, first_piece: Size, start: ProofOnly<Position> }
   claim @address.text() == encoded(@url)
+
+spec data Position { cells: Int }
 
 spec fn Frame.is_supported(self, terminal: Terminal) -> Bool {
   @look.is_supported(terminal) and (@link is none or terminal.links)
@@ -27,8 +30,9 @@ spec fn Frame.is_supported(self, terminal: Terminal) -> Bool {
 spec fn Frame.closed(self, cells: [Cell], terminal: Terminal) -> [Cell] {
   text = match @ending {
     :nothing => []
-    :marker(close) => made_safe(close, terminal.ascii_only)
-    :link(label) => after_label(text_of(cells[min(label.start, cells.size)..]), label.url, terminal)
+    :marker(brackets) => made_safe(brackets.close, terminal.ascii_only)
+    :link(label) =>
+      after_label(text_of(cells[min(max(label.start.cells, 0), cells.size)..]), label.url, terminal)
   }
 
   cells + painted(text, @look, link_text(@link))
@@ -49,64 +53,84 @@ spec fn Frame.finished(self, cells: [Cell], assignment: Assignment, terminal: Te
   @closed(cells + cells_of(@rest, @look, link_text(@link), assignment, terminal), terminal)
 }
 
-spec fn Frame.has_started(self, pen: Pen) -> Bool {
-  if @ending is :link(label) { label.start <= pen.position } else { true }
+spec fn Frame.has_started(self, pieces: [Piece], terminal: Terminal) -> Bool {
+  if @ending is :link(label) {
+    label.first_piece <= pieces.size
+      and label.start.cells == filled(pieces[..label.first_piece], terminal).size
+  } else {
+    true
+  }
+}
+
+// No piece is empty, so a label is empty just when it has no pieces.
+spec fn all_show(pieces: [Piece], terminal: Terminal) -> Bool {
+  all_suit(pieces, terminal) and every piece in pieces { not piece.text().is_empty() }
+}
+
+spec fn extends(pieces: [Piece], earlier: [Piece]) -> Bool {
+  pieces.size >= earlier.size and identical(pieces[..earlier.size], earlier)
 }
 
 // This keeps its own stack, so that no depth of nesting overflows the program's.
-pub fn lay_out(spans: [Span], assignment: Assignment, terminal: Terminal) -> List<Command>
+pub fn lay_out(spans: [Span], assignment: Assignment, terminal: Terminal) -> List<Piece>
     fails RoleError {
+  from spans, assignment
   proved require every _, style in assignment.styles { style.alone().is_supported(terminal) }
 
-  claim if succeeds { played(result, terminal).is_at_rest() }
+  claim if succeeds { all_suit(result, terminal) }
   claim if succeeds {
-    played(result, terminal).cells == cells_of(spans, Look {}, [], assignment, terminal)
+    filled(result, terminal) == cells_of(spans, Look {}, [], assignment, terminal)
   }
 
   claim succeeds == are_known(spans, assignment)
 
-  var pen = Pen.new(terminal)
+  var pieces = List<Piece>()
   var open: List<Frame> = [Frame { rest: spans, look: Look {}, link: none, ending: :nothing }]
   while open.pop() is some(frame) {
     invariant every each in open { each.is_supported(terminal) }
-    invariant pen.terminal == terminal
-    invariant every each in open { each.has_started(pen) }
-    invariant finished(open, pen.cells(), assignment, terminal)
+    invariant all_show(pieces, terminal)
+    invariant every each in open { each.has_started(pieces, terminal) }
+    invariant finished(open, filled(pieces, terminal), assignment, terminal)
       == cells_of(spans, Look {}, [], assignment, terminal)
     invariant are_known(spans, assignment)
       == every each in open { are_known(each.rest, assignment) }
 
     span = frame.rest.first() else {
-      close(edit pen, frame)
+      close(edit pieces, frame, terminal)
       continue
     }
 
     open.push(Frame { ..frame, rest: frame.rest[1..] })
-    if start(edit pen, span, frame, assignment) is some(inner) { open.push(inner) }
+    if start(edit pieces, span, frame, assignment, terminal) is some(inner) { open.push(inner) }
   }
 
-  pen.finish()
+  pieces
 }
 
 // Shows what comes before the span's content, and returns a frame for that if it has any.
-fn start(edit pen: Pen, span: Span, outer: Frame, assignment: Assignment) -> Frame?
-    fails RoleError {
+fn start(
+  edit pieces: List<Piece>,
+  take span: read Span,
+  outer: Frame,
+  take assignment: read Assignment,
+  terminal: Terminal,
+) -> Frame? fails RoleError {
   from span, assignment
-  proved require outer.is_supported(pen.terminal)
-  proved require every _, style in assignment.styles { style.alone().is_supported(pen.terminal) }
+  proved require outer.is_supported(terminal) and all_show(pieces, terminal)
+  proved require every _, style in assignment.styles { style.alone().is_supported(terminal) }
 
-  claim pen.terminal == old pen.terminal and pen.position >= old pen.position
+  claim extends(pieces, old pieces) and all_show(pieces, terminal)
   claim if succeeds and result is some(inner) {
-    inner.is_supported(pen.terminal) and inner.has_started(pen)
+    inner.is_supported(terminal) and inner.has_started(pieces, terminal)
   }
 
   claim if succeeds {
-    (old pen).cells()
-        + span_cells(span, outer.look, link_text(outer.link), assignment, pen.terminal)
+    filled(old pieces, terminal)
+        + span_cells(span, outer.look, link_text(outer.link), assignment, terminal)
       == if result is some(inner) {
-        inner.finished(pen.cells(), assignment, pen.terminal)
+        inner.finished(filled(pieces, terminal), assignment, terminal)
       } else {
-        pen.cells()
+        filled(pieces, terminal)
       }
   }
 
@@ -115,21 +139,21 @@ fn start(edit pen: Pen, span: Span, outer: Frame, assignment: Assignment) -> Fra
 
   match span {
     :text(text) => {
-      pen.print(text, outer.look, outer.link)
+      outer.show(:text(text), edit pieces)
       none
     }
     :line_break => {
-      pen.break_line(outer.look, outer.link)
+      outer.show(:line_break, edit pieces)
       none
     }
     :role(name, content) => {
       style = assignment.styles.get(name) else fail :unknown(name)
-      look = style.inside(outer.look, pen.terminal)
-      prove look == assignment.look_in(name, outer.look, pen.terminal)
+      look = style.inside(outer.look, terminal)
+      prove look == assignment.look_in(name, outer.look, terminal)
       var inner = Frame { rest: content, look, link: outer.link, ending: :nothing }
       if assignment.markers.get(name) is some(brackets) {
-        pen.print(brackets.open, look, outer.link)
-        inner.ending = :marker(brackets.close)
+        inner.show(:open(brackets), edit pieces)
+        inner.ending = :marker(brackets)
       }
 
       inner
@@ -137,8 +161,13 @@ fn start(edit pen: Pen, span: Span, outer: Frame, assignment: Assignment) -> Fra
     :link(url, content) => {
       var inner = Frame { rest: content, look: outer.look, link: outer.link, ending: :nothing }
       if Address.of(url) is some(address) {
-        if pen.terminal.links { inner.link = address }
-        inner.ending = :link(Label { url, address, start: pen.position })
+        if terminal.links { inner.link = address }
+        inner.ending = :link(Label {
+          url,
+          address,
+          first_piece: pieces.size,
+          start: proof_only(Position { cells: filled(pieces, terminal).size }),
+        })
       }
 
       inner
@@ -146,25 +175,42 @@ fn start(edit pen: Pen, span: Span, outer: Frame, assignment: Assignment) -> Fra
   }
 }
 
-fn close(edit pen: Pen, frame: Frame) {
-  proved require frame.is_supported(pen.terminal)
-  proved require frame.has_started(pen)
+fn close(edit pieces: List<Piece>, take frame: Frame, terminal: Terminal) {
+  proved require frame.is_supported(terminal) and all_show(pieces, terminal)
+  proved require frame.has_started(pieces, terminal)
 
-  claim pen.terminal == old pen.terminal and pen.position >= old pen.position
-  claim pen.cells() == frame.closed((old pen).cells(), pen.terminal)
+  claim extends(pieces, old pieces) and all_show(pieces, terminal)
+  claim filled(pieces, terminal) == frame.closed(filled(old pieces, terminal), terminal)
 
   match frame.ending {
     :nothing => {}
-    :marker(text) => pen.print(text, frame.look, frame.link)
+    :marker(brackets) => frame.show(:close(brackets), edit pieces)
     :link(label) => {
-      proof printable_ascii_is_safe(label.address.text(), pen.terminal.ascii_only)
-      if pen.position == label.start {
-        pen.print(label.address.text(), frame.look, frame.link)
-      } else if not pen.terminal.links and not pen.has_shown(label.url, label.start) {
-        suffix = " <{label.address.text()}>"
-        proof printable_ascii_is_safe(suffix, pen.terminal.ascii_only)
-        pen.print(suffix, frame.look, frame.link)
+      proof printable_ascii_is_safe(label.address.text(), terminal.ascii_only)
+      proof printable_ascii_is_safe(" <", terminal.ascii_only)
+      proof printable_ascii_is_safe(">", terminal.ascii_only)
+      prove filled(pieces, terminal)
+        == filled(pieces[..label.first_piece], terminal)
+          + filled(pieces[label.first_piece..], terminal)
+      prove if label.first_piece < pieces.size {
+        not filled(pieces[label.first_piece..], terminal).is_empty()
+      } by {
+        never_shrinks(pieces[label.first_piece].text(), terminal.ascii_only)
+      }
+
+      if pieces.size == label.first_piece {
+        frame.show(:address(label.address), edit pieces)
+      } else if not terminal.links
+          and not read_as(pieces[label.first_piece..], label.url, terminal) {
+        frame.show(:text(" <"), edit pieces)
+        frame.show(:address(label.address), edit pieces)
+        frame.show(:text(">"), edit pieces)
       }
     }
   }
+}
+
+fn Frame.show(self, take content: Content, edit pieces: List<Piece>) {
+  piece = Piece { content, look: @look, link: @link }
+  if not piece.text().is_empty() { pieces.push(piece) }
 }

@@ -1,28 +1,29 @@
-// Collects the commands for some output. It tracks the terminal's state, and changes that only when
+// Writes the commands for some output. It tracks the terminal's state, and changes that only when
 // there's something to show.
 import ./abilities { Terminal }
 import ./address { Address }
-import ./commands { Command, can_print, link_text, played, transition }
+import ./commands { Command, can_print, is_harmless, link_text, spell, transition }
 import ./safe_text { SafeText, made_safe }
-import ./screen { Cell, Screen, painted, text_of }
+import ./screen { Cell, Screen, painted }
 import ./style { Look }
 
 pub type Pen {
   pub readonly terminal: Terminal,
-  // How many bytes of text have been shown.
-  pub readonly position: Size = 0,
-  commands: List<Command> = [],
+  output: Text = "",
   look: Look = Look {},
   link: Address? = none,
 }
   claim @look.is_supported(@terminal) and (@link is none or @terminal.links)
-  // A strict screen accepts the commands, and each sequence has been followed by text.
-  claim played(@commands, @terminal)
-    == Screen { cells: played(@commands, @terminal).cells, look: @look, link: link_text(@link) }
-  claim @position == played(@commands, @terminal).cells.size
+  // A strict screen accepts the output, and each sequence has been followed by text.
+  claim Screen {}.receive(@output, @terminal) == Screen {
+    cells: Screen {}.receive(@output, @terminal).cells,
+    look: @look,
+    link: link_text(@link),
+  }
+  claim is_harmless(@output)
 
 // What has been shown so far.
-pub spec fn Pen.cells(self) -> [Cell] { played(@commands, @terminal).cells }
+pub spec fn Pen.cells(self) -> [Cell] { Screen {}.receive(@output, @terminal).cells }
 
 pub fn Pen.new(terminal: Terminal) -> Pen {
   claim result.terminal == terminal and result.cells().is_empty()
@@ -54,7 +55,7 @@ pub fn Pen.break_line(edit self, look: Look, link: Address?) {
   @add(:line_break, Look { ..look, background: :default }, link)
 }
 
-fn Pen.add(edit self, take command: Command, look: Look, link: Address?) {
+fn Pen.add(edit self, command: Command, look: Look, link: Address?) {
   proved require look.is_supported(@terminal) and (link is none or @terminal.links)
   proved require can_print(shown_by(command), @terminal)
 
@@ -63,16 +64,15 @@ fn Pen.add(edit self, take command: Command, look: Look, link: Address?) {
 
   spec cells = @cells()
   spec text = shown_by(command)
-  @position += shown_by(command).size
-  restyle(edit @commands, edit @look, look)
-  relink(edit @commands, edit @link, link)
-  spec ready = played(@commands, @terminal)
+  restyle(edit @output, edit @look, look)
+  relink(edit @output, edit @link, link)
+  spec ready = Screen {}.receive(@output, @terminal)
   prove ready.reading is :text
     and ready.cells == cells
     and ready.look == look
     and ready.link == link_text(link)
-  @commands.push(command)
-  prove played(@commands, @terminal) == ready.draw(text)
+  spell(edit @output, command)
+  prove Screen {}.receive(@output, @terminal) == ready.draw(text)
 }
 
 fn shown_by(command: Command) -> Str {
@@ -83,47 +83,24 @@ fn shown_by(command: Command) -> Str {
   }
 }
 
-// Whether all that has been shown since an earlier position is exactly this text.
-pub fn Pen.has_shown(self, text: Str, since: Size) -> Bool {
-  claim if since <= @position { result == (text_of(@cells()[since..]) == text) }
+pub fn Pen.finish(take self) -> Text {
+  claim is_harmless(result)
+  claim Screen {}.receive(result, old @terminal).is_at_rest()
+  claim Screen {}.receive(result, old @terminal).cells == (old self).cells()
 
-  @position - since == text.size and @ends_with(text)
+  restyle(edit @output, edit @look, Look {})
+  relink(edit @output, edit @link, none)
+  take @output
 }
 
-fn Pen.ends_with(self, text: [u8]) -> Bool {
-  claim result == text_of(@cells()).ends_with(text)
-
-  var rest = text
-  for at, command in reverse @commands {
-    invariant played(@commands[..at], @terminal).reading is :text
-    invariant text_of(@cells()).ends_with(text)
-      == text_of(played(@commands[..at], @terminal).cells).ends_with(rest)
-
-    shown = shown_by(command).bytes
-    if shown.ends_with(rest) { return true }
-    rest = rest.strip_suffix(shown) else return false
-  }
-
-  rest.is_empty()
-}
-
-pub fn Pen.finish(take self) -> List<Command> {
-  claim played(result, old @terminal).is_at_rest()
-  claim played(result, old @terminal).cells == (old self).cells()
-
-  restyle(edit @commands, edit @look, Look {})
-  relink(edit @commands, edit @link, none)
-  take @commands
-}
-
-fn restyle(edit commands: List<Command>, edit current: Look, look: Look) {
+fn restyle(edit output: Text, edit current: Look, look: Look) {
   if look == current { return }
-  commands.push(:restyle(transition(current, look)))
+  spell(edit output, :restyle(transition(current, look)))
   current = look
 }
 
-fn relink(edit commands: List<Command>, edit current: Address?, link: Address?) {
-  if link != current { commands.push(:link(link)) }
+fn relink(edit output: Text, edit current: Address?, link: Address?) {
+  if link != current { spell(edit output, :link(link)) }
 
   // An equal address is kept too, since it's only quick to compare with its own copies.
   current = link

@@ -1,5 +1,3 @@
-import ./commands { spell }
-
 const terminal = Terminal { colors: :ansi16, bold: true }
 const red = Look { foreground: :palette(1) }
 
@@ -8,7 +6,7 @@ test "pieces in the same look share a sequence, and the output ends in the defau
   pen.print("a", red, none)
   pen.print("b", red, none)
   pen.print("c", Look { ..red, weight: :bold }, none)
-  expect spell(pen.finish()) == "\u{1b}[31mab\u{1b}[1mc\u{1b}[0m"
+  expect pen.finish() == "\u{1b}[31mab\u{1b}[1mc\u{1b}[0m"
 }
 
 test "a look with no text is never sent" {
@@ -16,7 +14,7 @@ test "a look with no text is never sent" {
   pen.print("a", Look {}, none)
   pen.print("", red, none)
   pen.print("b", Look {}, none)
-  expect spell(pen.finish()) == "ab"
+  expect pen.finish() == "ab"
 }
 
 test "a background is lifted for a line break" {
@@ -25,14 +23,5 @@ test "a background is lifted for a line break" {
   pen.print("a", on_white, none)
   pen.break_line(on_white, none)
   pen.print("b", on_white, none)
-  expect spell(pen.finish()) == "\u{1b}[31;47ma\u{1b}[49m\n\u{1b}[47mb\u{1b}[0m"
-}
-
-test "it knows what has been shown since a position, across changes of look" {
-  var pen = Pen.new(terminal)
-  pen.print("see a", Look {}, none)
-  pen.print(".te", red, none)
-  pen.print("st", Look {}, none)
-  expect pen.has_shown("a.test", 4) and pen.has_shown("", 10)
-  expect not pen.has_shown("b.test", 4) and not pen.has_shown(".test", 4)
+  expect pen.finish() == "\u{1b}[31;47ma\u{1b}[49m\n\u{1b}[47mb\u{1b}[0m"
 }

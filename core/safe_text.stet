@@ -44,6 +44,18 @@ pub fn SafeText.of(text: Str, ascii_only: Bool) -> SafeText {
   SafeText { text: shown }
 }
 
+// What follows the text in `shown`, if that starts with the text as it's made safe.
+pub fn strip_shown(shown: [u8], text: Str, ascii_only: Bool) -> [u8]? {
+  from shown
+  claim (result is not none) == shown.starts_with(made_safe(text, ascii_only))
+  claim if result is some(rest) { shown == made_safe(text, ascii_only) + rest }
+
+  // Escapes only add to a text, so a long one needn't be read.
+  proof never_shrinks(text, ascii_only)
+  if text.size > shown.size { return none }
+  shown.strip_prefix(SafeText.of(text, ascii_only).text)
+}
+
 fn needs_escape(c: Char, ascii_only: Bool) -> Bool {
   c.is_unsafe_to_print() or (ascii_only and Int(c) > 0x7f)
 }
@@ -51,6 +63,7 @@ fn needs_escape(c: Char, ascii_only: Bool) -> Bool {
 fn escape(c: Char) -> Text {
   claim every byte in result.bytes { ' ' <= byte <= '~' }
   claim result.size >= 2 and result[0] == '\\'
+  claim result.size >= c.utf8_size()
   claim never panics
 
   match c {
@@ -66,4 +79,10 @@ pub proof fn printable_ascii_is_safe(text: Str, ascii_only: Bool) {
   require every byte in text.bytes { ' ' <= byte <= '~' }
 
   claim made_safe(text, ascii_only) == text
+}
+
+pub proof fn never_shrinks(text: Str, ascii_only: Bool) {
+  claim made_safe(text, ascii_only).size >= text.size
+
+  if text.bytes.decode_char(0) is some((c, size)) { never_shrinks(text[size..], ascii_only) }
 }

@@ -1,8 +1,8 @@
 // A theme that has been fitted to a terminal.
 import ./abilities { Terminal }
 import ./assignment { Assignment, all_allowed, all_usable, assign }
-import ./commands { spell }
 import ./layout { lay_out }
+import ./piece { write }
 import ./safe_text { is_control }
 import ./screen { Screen }
 import ./span { Span, are_known, are_legible, cells_of, nothing_vanishes }
@@ -114,5 +114,5 @@ pub fn Sheet.render(self, spans: [Span]) -> Text fails RoleError {
   }
 
   proof nothing_vanishes(spans, Look {}, [], @assignment, @terminal)
-  spell(lay_out(spans, @assignment, @terminal))
+  write(lay_out(spans, @assignment, @terminal), @terminal)
 }

@@ -95,15 +95,14 @@ proof fn command_is_obeyed(screen: Screen, command: Command, terminal: Terminal)
   }
 }
 
-proof fn spelling_is_obeyed(commands: [Command], terminal: Terminal) {
-  claim if played(commands, terminal).reading is :text {
-    Screen {}.receive(commands.flat_map(spelled), terminal) == played(commands, terminal)
+proof fn spelling_is_obeyed(earlier: [u8], command: Command, terminal: Terminal) {
+  spec meant = play(Screen {}.receive(earlier, terminal), command, terminal)
+  claim if meant.reading is :text {
+    Screen {}.receive(earlier + spelled(command), terminal) == meant
   }
 
-  if commands.last() is some(last) and played(commands, terminal).reading is :text {
-    earlier = commands[..commands.size - 1]
-    spelling_is_obeyed(earlier, terminal)
-    command_is_obeyed(played(earlier, terminal), last, terminal)
-    receives_in_turn(Screen {}, earlier.flat_map(spelled), spelled(last), terminal)
+  if meant.reading is :text {
+    command_is_obeyed(Screen {}.receive(earlier, terminal), command, terminal)
+    receives_in_turn(Screen {}, earlier, spelled(command), terminal)
   }
 }
