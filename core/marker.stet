@@ -1,5 +1,6 @@
 // Text that encloses a role when no style is left to tell it apart.
 import unicode
+import ./glyph { text_width }
 import ./safe_text { SafeText }
 
 pub type Marker =
@@ -12,7 +13,13 @@ pub type Marker =
   | off
 
 // A marker as it's written on some terminal.
-pub type Brackets { pub readonly open: Text, pub readonly close: Text, seen: (Text, Text) }
+pub type Brackets {
+  pub readonly open: Text,
+  pub readonly close: Text,
+  // The columns of both sides together.
+  pub readonly width: Size,
+  seen: (Text, Text),
+}
 
 internal fn Marker.is_blank(self) -> Bool {
   self is :around(open, close) and not (is_visible(open) and is_visible(close))
@@ -44,6 +51,7 @@ fn Brackets.new(open: Str, close: Str, ascii_only: Bool) -> Brackets {
   Brackets {
     open: SafeText.of(open, ascii_only).text,
     close: SafeText.of(close, ascii_only).text,
+    width: text_width(open, ascii_only) + text_width(close, ascii_only),
     seen: (seen(open, ascii_only), seen(close, ascii_only)),
   }
 }

@@ -56,11 +56,11 @@ pub fn strip_shown(shown: [u8], text: Str, ascii_only: Bool) -> [u8]? {
   shown.strip_prefix(SafeText.of(text, ascii_only).text)
 }
 
-fn needs_escape(c: Char, ascii_only: Bool) -> Bool {
+pub fn needs_escape(c: Char, ascii_only: Bool) -> Bool {
   c.is_unsafe_to_print() or (ascii_only and Int(c) > 0x7f)
 }
 
-fn escape(c: Char) -> Text {
+pub fn escape(c: Char) -> Text {
   claim every byte in result.bytes { ' ' <= byte <= '~' }
   claim result.size >= 2 and result[0] == '\\'
   claim result.size >= c.utf8_size()

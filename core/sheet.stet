@@ -1,6 +1,7 @@
 // A theme that has been fitted to a terminal.
 import ./abilities { Terminal }
 import ./assignment { Assignment, all_allowed, all_usable, assign }
+import ./flow { Flow }
 import ./layout { lay_out }
 import ./piece { write }
 import ./safe_text { is_control }
@@ -115,4 +116,11 @@ pub fn Sheet.render(self, spans: [Span]) -> Text fails RoleError {
 
   proof nothing_vanishes(spans, Look {}, [], @assignment, @terminal)
   write(lay_out(spans, @assignment, @terminal), @terminal)
+}
+
+// Returns the columns of the widest line, as wrapping would show it with unlimited room.
+pub fn Sheet.measure(self, spans: [Span]) -> Int fails RoleError { @flow(spans).full_width() }
+
+fn Sheet.flow(self, spans: [Span]) -> Flow fails RoleError {
+  Flow.new(lay_out(spans, @assignment, @terminal), @terminal)
 }

@@ -1,0 +1,45 @@
+import termstyle { Role, RoleError, Sheet, Terminal, Theme }
+import ./readme { path, pipe, sheet_for, skipped, true_color, warning }
+
+test "markers count where they're shown" {
+  expect true_color().measure([skipped()]) == 26
+  expect pipe().measure([skipped()]) == 39
+  expect pipe().measure([path("a"), path("b")]) == 6
+}
+
+test "the widest line counts, with the markers that it would have" {
+  expect pipe().measure([]) == 0
+  expect pipe().measure([warning([:text("a"), :line_break, :text("bcd"), :line_break])]) == 14
+  expect pipe().measure([warning([:line_break]), :text("ab")]) == 2
+  expect pipe().measure([warning([path("")])]) == 13
+}
+
+test "wide characters and emoji take two columns, and accents none" {
+  expect pipe().measure([:text(each("日", "🇯🇵", "👩\u{200d}👧", "👍🏽", "❤\u{fe0f}"))]) == 2
+  expect pipe().measure([:text("e\u{301}")]) == 1
+}
+
+test "characters aren't joined across pieces of text" {
+  expect pipe().measure([:text("👩\u{200d}"), :text("👧")]) == 4
+}
+
+test "an escape is as wide as it's spelled" {
+  expect pipe().measure([:text("\u{1b}\r\n")]) == 8
+  expect sheet_for(Terminal { ascii_only: true }).measure([:text("e\u{301}")]) == 9
+}
+
+test "a marker is measured like text" {
+  roles: List<Role> = [Role { name: "a", marker: :around("「", "\t") }, Role { name: "b" }]
+  theme = Theme { roles, distinct: [["a", "b"]] }
+  expect Sheet.new(theme, Terminal {}).measure([:role("a", [])]) == 4
+  expect Sheet.new(theme, Terminal { ascii_only: true }).measure([:role("a", [])]) == 10
+}
+
+test "an address counts where it's shown" {
+  expect pipe().measure([:link("a b", [:text("x")])]) == "x <a%20b>".size
+  expect sheet_for(Terminal { links: true }).measure([:link("a b", [:text("x")])]) == 1
+}
+
+test "measuring fails for an unknown role" {
+  expect pipe().measure([warning([:role("nope", [])])]) fails RoleError.unknown("nope")
+}
