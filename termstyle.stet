@@ -6,6 +6,7 @@
 pub module
 
 import ./core/abilities
+import ./core/flow
 import ./core/marker
 import ./core/shade
 import ./core/sheet
@@ -30,6 +31,7 @@ pub type Span = span.Span
 pub type RoleError = theme.RoleError
 pub type Collision = sheet.Collision
 pub type RolePair = theme.RolePair
+pub type TooNarrow = flow.TooNarrow
 
 // The named colors. Their bright versions are `:palette(8)` to `:palette(15)`, in the same order.
 pub const black: Color = :palette(0)

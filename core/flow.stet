@@ -1,13 +1,24 @@
 // A document that has been split into characters, so that it can be measured and wrapped.
 import ./abilities { Terminal }
 import ./glyph { glyphs }
-import ./paragraph { Character, width_of }
+import ./paragraph { Character, break_lines, width_of }
 import ./piece { Piece }
 
-pub type Flow { paragraphs: List<List<Character>> }
+pub type Flow { pieces: List<Piece>, paragraphs: List<List<Character>> }
 
-pub fn Flow.new(pieces: [Piece], terminal: Terminal) -> Flow {
-  Flow { paragraphs: paragraphs_of(pieces, terminal.ascii_only) }
+// One line, with all of its markers.
+pub data Line { pieces: List<Piece> = [], width: Int = 0 }
+
+// The width that was asked for is less than the least that would do.
+pub data TooNarrow { needed: Int }
+
+pub TooNarrow is Shown {
+  fn text(self) -> Text { "this needs a width of at least {@needed}" }
+}
+
+pub fn Flow.new(take pieces: List<Piece>, terminal: Terminal) -> Flow {
+  paragraphs = paragraphs_of(pieces, terminal.ascii_only)
+  Flow { pieces, paragraphs }
 }
 
 fn paragraphs_of(pieces: [Piece], ascii_only: Bool) -> List<List<Character>> {
@@ -24,7 +35,14 @@ fn paragraphs_of(pieces: [Piece], ascii_only: Bool) -> List<List<Character>> {
       :close(brackets) => {
         // A marked role with no content counts as a character.
         if pieces[at - 1].content is :open(_) {
-          characters.push(Character { piece: at, start: 0, end: 0, alone: around, added: opened })
+          characters.push(Character {
+            piece: at,
+            start: 0,
+            end: 0,
+            is_space: false,
+            alone: around,
+            added: opened,
+          })
         }
 
         around -= brackets.width
@@ -36,7 +54,8 @@ fn paragraphs_of(pieces: [Piece], ascii_only: Bool) -> List<List<Character>> {
         for glyph in glyphs(piece.text(), ascii_only) {
           end = start + glyph.size
           (alone, added) = (around + glyph.width, opened + glyph.width)
-          characters.push(Character { piece: at, start, end, alone, added })
+          is_space = piece.text()[start..end] == " "
+          characters.push(Character { piece: at, start, end, is_space, alone, added })
           start = end
           opened = 0
         }
@@ -53,4 +72,72 @@ pub fn Flow.full_width(self) -> Int {
   var widest = 0
   for paragraph in @paragraphs { widest = max(widest, width_of(paragraph)) }
   widest
+}
+
+// The columns of its widest character, with the markers around it.
+pub fn Flow.least_width(self) -> Int {
+  var widest = 0
+  for paragraph in @paragraphs {
+    for character in paragraph { widest = max(widest, character.alone) }
+  }
+
+  widest
+}
+
+pub fn Flow.wrap(self, width: Int) -> List<Line> fails TooNarrow {
+  needed = @least_width()
+  if width < needed { fail TooNarrow { needed } }
+
+  var lines = List<Line>(), markers = OpenMarkers {}
+  for paragraph in @paragraphs {
+    for extent in break_lines(paragraph, width) {
+      characters = paragraph[extent.start..extent.end]
+      lines.push(Line { pieces: @cut(characters, edit markers), width: width_of(characters) })
+    }
+  }
+
+  lines
+}
+
+// The pieces from the first of the characters to the last, inside the markers that are open there.
+fn Flow.cut(self, characters: [Character], edit markers: OpenMarkers) -> List<Piece> {
+  from self
+
+  first = characters.first() else return []
+  last = characters[characters.size - 1]
+
+  var line = List<Piece>()
+  markers.advance(@pieces, first.piece)
+  for at in markers.openings { line.push(@pieces[at]) }
+
+  for at in first.piece..=last.piece {
+    piece = @pieces[at]
+    start = if at == first.piece { first.start } else { 0 }
+    end = if at == last.piece { last.end } else { piece.text().size }
+    line.push(match piece.content {
+      :text(_) | :address(_) => Piece { ..piece, content: :text(piece.text()[start..end]) }
+      :open(_) | :close(_) => piece
+      :line_break => panic("a paragraph has no line break in it")
+    })
+  }
+
+  markers.advance(@pieces, last.piece + 1)
+  for at in reverse markers.openings {
+    :open(brackets) = @pieces[at].content else panic("only openings are listed")
+    line.push(Piece { ..@pieces[at], content: :close(brackets) })
+  }
+
+  line
+}
+
+// Which of the pieces before `position` open a marker that isn't closed by then, outermost first.
+type OpenMarkers { openings: List<Size> = [], position: Size = 0 }
+
+fn OpenMarkers.advance(edit self, pieces: [Piece], position: Size) {
+  for at in @position..position {
+    if pieces[at].content is :open(_) { @openings.push(at) }
+    if pieces[at].content is :close(_) { _ = @openings.pop() }
+  }
+
+  @position = position
 }

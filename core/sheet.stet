@@ -1,7 +1,7 @@
 // A theme that has been fitted to a terminal.
 import ./abilities { Terminal }
 import ./assignment { Assignment, all_allowed, all_usable, assign }
-import ./flow { Flow }
+import ./flow { Flow, Line, TooNarrow }
 import ./layout { lay_out }
 import ./piece { write }
 import ./safe_text { is_control }
@@ -121,6 +121,16 @@ pub fn Sheet.render(self, spans: [Span]) -> Text fails RoleError {
 // Returns the columns of the widest line, as wrapping would show it with unlimited room.
 pub fn Sheet.measure(self, spans: [Span]) -> Int fails RoleError { @flow(spans).full_width() }
 
+// Returns lines of at most `width` columns, without line feeds. Each can be printed alone. Fails if
+// some character wouldn't fit with the markers around it.
+pub fn Sheet.wrap(self, spans: [Span], width: Int) -> List<Text> fails RoleError | TooNarrow {
+  @write_lines(@flow(spans).wrap(width))
+}
+
 fn Sheet.flow(self, spans: [Span]) -> Flow fails RoleError {
   Flow.new(lay_out(spans, @assignment, @terminal), @terminal)
+}
+
+fn Sheet.write_lines(self, lines: [Line]) -> List<Text> {
+  lines.map(line => write(line.pieces, @terminal))
 }
