@@ -1,12 +1,14 @@
 // Renders nested colors, emphasis and links for a described terminal.
 //
 // Write output as `Span`s in named roles, and give each role a style in a `Theme`. `Sheet.new` fits
-// the theme to a `Terminal`, and `Sheet.render` returns the text to print.
+// the theme to a `Terminal`, and `Sheet.render` returns the text to print. `Sheet.measure`,
+// `Sheet.wrap` and `Sheet.table` fit output to a width.
 
 pub module
 
 import ./core/abilities
 import ./core/flow
+import ./core/grid
 import ./core/marker
 import ./core/shade
 import ./core/sheet
@@ -27,6 +29,7 @@ pub type Rgb = shade.Rgb
 
 pub type Sheet = sheet.Sheet
 pub type Span = span.Span
+pub type Alignment = grid.Alignment
 
 pub type RoleError = theme.RoleError
 pub type Collision = sheet.Collision

@@ -2,6 +2,7 @@
 import ./abilities { Terminal }
 import ./assignment { Assignment, all_allowed, all_usable, assign }
 import ./flow { Flow, Line, TooNarrow }
+import ./grid { Alignment, lay_out_table }
 import ./layout { lay_out }
 import ./piece { write }
 import ./safe_text { is_control }
@@ -125,6 +126,18 @@ pub fn Sheet.measure(self, spans: [Span]) -> Int fails RoleError { @flow(spans).
 // some character wouldn't fit with the markers around it.
 pub fn Sheet.wrap(self, spans: [Span], width: Int) -> List<Text> fails RoleError | TooNarrow {
   @write_lines(@flow(spans).wrap(width))
+}
+
+// Returns the lines of a table of at most `width` columns. Each row is a list of cells, and each
+// cell is a document that's wrapped to its column. A column with no alignment is aligned left.
+pub fn Sheet.table(
+  self,
+  rows: [List<List<Span>>],
+  width: Int,
+  alignments: [Alignment] = [],
+) -> List<Text> fails RoleError | TooNarrow {
+  cells = rows.map(row => row.map(cell => @flow(cell)))
+  @write_lines(lay_out_table(cells, width, alignments))
 }
 
 fn Sheet.flow(self, spans: [Span]) -> Flow fails RoleError {

@@ -1,0 +1,73 @@
+// Lays out rows of cells as the lines of a table.
+import ./columns { Column, fit_columns }
+import ./flow { Flow, Line, TooNarrow }
+import ./piece { Piece }
+import ./style { Look }
+
+pub type Alignment = left | right
+
+const gap = 2
+
+pub fn lay_out_table(rows: [List<Flow>], width: Int, alignments: [Alignment]) -> List<Line>
+    fails TooNarrow {
+  from rows
+
+  if rows.is_empty() { return [] }
+  widths = column_widths(columns_of(rows), width)
+  var lines = List<Line>()
+  for row in rows { lines.append(lay_out_row(row, widths, alignments)) }
+  lines
+}
+
+fn columns_of(rows: [List<Flow>]) -> List<Column> {
+  var columns = List<Column>()
+  for row in rows {
+    for at, cell in row {
+      if at == columns.size { columns.push(Column {}) }
+      columns[at].least = max(columns[at].least, cell.least_width())
+      columns[at].full = max(columns[at].full, cell.full_width())
+    }
+  }
+
+  columns
+}
+
+fn column_widths(columns: [Column], width: Int) -> List<Int> fails TooNarrow {
+  gaps = gap * max(columns.size - 1, 0)
+  needed = columns.sum(column => column.least) + gaps
+  if width < needed { fail TooNarrow { needed } }
+  fit_columns(columns, width - gaps)
+}
+
+// A line is only padded when something is put on it. So none ends in padding, and a cell that's
+// short or missing costs nothing.
+fn lay_out_row(row: [Flow], widths: [Int], alignments: [Alignment]) -> List<Line> fails TooNarrow {
+  from row
+
+  var lines: List<Line> = [Line {}], left = 0
+  for column, cell in row {
+    is_right = alignments.get(column) is some(:right)
+    for at, part in cell.wrap(widths[column]) {
+      if at == lines.size { lines.push(Line {}) }
+      place(edit lines[at], part, if is_right { left + widths[column] - part.width } else { left })
+    }
+
+    left += widths[column] + gap
+  }
+
+  lines
+}
+
+const spaces = "                                "
+
+fn place(edit line: Line, take part: Line, start: Int) {
+  if part.pieces.is_empty() { return }
+  while line.width < start {
+    size = min(start - line.width, spaces.size)
+    line.pieces.push(Piece { content: :text(spaces[..size]), look: Look {}, link: none })
+    line.width += size
+  }
+
+  line.width += part.width
+  line.pieces.append(take part.pieces)
+}
