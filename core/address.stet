@@ -21,3 +21,15 @@ pub fn Address.of(url: Str) -> Address? {
   if url.is_empty() { return none }
   Address { shared_text: Frozen.of(url.percent_encode(kept)) }
 }
+
+// Keeps one copy of each address that it's given.
+pub type Addresses { by_text: Map<Text, Address> }
+  claim every text, address in @by_text { address.text() == text }
+
+pub fn Addresses.new() -> Addresses { Addresses { by_text: Map() } }
+
+pub fn Addresses.share(edit self, address: Address) -> Address {
+  claim result.text() == address.text()
+
+  @by_text.get_or_insert(address.text(), address)
+}

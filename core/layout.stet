@@ -1,6 +1,6 @@
 // Turns nested spans into a flat list of pieces.
 import ./abilities { Terminal }
-import ./address { Address, encoded }
+import ./address { Address, Addresses, encoded }
 import ./assignment { Assignment }
 import ./commands { link_text }
 import ./marker { Brackets }
@@ -84,7 +84,7 @@ pub fn lay_out(spans: [Span], assignment: Assignment, terminal: Terminal) -> Lis
 
   claim succeeds == are_known(spans, assignment)
 
-  var pieces = List<Piece>()
+  var pieces = List<Piece>(), nested = Addresses.new()
   var open: List<Frame> = [Frame { rest: spans, look: Look {}, link: none, ending: :nothing }]
   while open.pop() is some(frame) {
     invariant every each in open { each.is_supported(terminal) }
@@ -101,7 +101,9 @@ pub fn lay_out(spans: [Span], assignment: Assignment, terminal: Terminal) -> Lis
     }
 
     open.push(Frame { ..frame, rest: frame.rest[1..] })
-    if start(edit pieces, span, frame, assignment, terminal) is some(inner) { open.push(inner) }
+    if start(edit pieces, edit nested, span, frame, assignment, terminal) is some(inner) {
+      open.push(inner)
+    }
   }
 
   pieces
@@ -110,6 +112,7 @@ pub fn lay_out(spans: [Span], assignment: Assignment, terminal: Terminal) -> Lis
 // Shows what comes before the span's content, and returns a frame for that if it has any.
 fn start(
   edit pieces: List<Piece>,
+  edit nested: Addresses,
   take span: read Span,
   outer: Frame,
   take assignment: read Assignment,
@@ -161,7 +164,12 @@ fn start(
     :link(url, content) => {
       var inner = Frame { rest: content, look: outer.look, link: outer.link, ending: :nothing }
       if Address.of(url) is some(address) {
-        if terminal.links { inner.link = address }
+        // Each wrapped line repeats the markers around it and compares their links, so those that
+        // are nested have to be quick to compare.
+        if terminal.links {
+          inner.link = if outer.link is none { address } else { nested.share(address) }
+        }
+
         inner.ending = :link(Label {
           url,
           address,

@@ -16,6 +16,7 @@ test "the widest line counts, with the markers that it would have" {
 
 test "wide characters and emoji take two columns, and accents none" {
   expect pipe().measure([:text(each("日", "🇯🇵", "👩\u{200d}👧", "👍🏽", "❤\u{fe0f}"))]) == 2
+  expect pipe().measure([:text("👩🏽\u{200d}❤\u{fe0f}\u{200d}💋\u{200d}👨🏻")]) == 2
   expect pipe().measure([:text("e\u{301}")]) == 1
 }
 
