@@ -1,13 +1,24 @@
 // A document that has been split into characters, so that it can be measured and wrapped.
 import ./abilities { Terminal }
 import ./glyph { glyphs }
+import ./marker { Brackets }
 import ./paragraph { Character, break_lines, width_of }
-import ./piece { Piece }
+import ./piece { Piece, all_suit }
 
 pub type Flow { pieces: List<Piece>, paragraphs: List<List<Character>> }
 
 // One line, with all of its markers.
 pub data Line { pieces: List<Piece> = [], width: Int = 0 }
+
+pub spec fn Flow.suits(self, terminal: Terminal) -> Bool { all_suit(@pieces, terminal) }
+
+pub spec fn are_printable(lines: [Line], terminal: Terminal) -> Bool {
+  every line in lines { is_printable(line.pieces, terminal) }
+}
+
+pub spec fn is_printable(line: [Piece], terminal: Terminal) -> Bool {
+  every piece in line { piece.suits(terminal) and piece.content is not :line_break }
+}
 
 // The width that was asked for is less than the least that would do.
 pub data TooNarrow { needed: Int }
@@ -76,6 +87,15 @@ pub fn Flow.full_width(self) -> Int {
 
 // The columns of its widest character, with the markers around it.
 pub fn Flow.least_width(self) -> Int {
+  claim result >= 0
+  claim every paragraph in @paragraphs {
+    every character in paragraph { character.alone <= result }
+  }
+
+  claim result == 0 or any paragraph in @paragraphs {
+    any character in paragraph { character.alone == result }
+  }
+
   var widest = 0
   for paragraph in @paragraphs {
     for character in paragraph { widest = max(widest, character.alone) }
@@ -85,6 +105,20 @@ pub fn Flow.least_width(self) -> Int {
 }
 
 pub fn Flow.wrap(self, width: Int) -> List<Line> fails TooNarrow {
+  claim if succeeds {
+    every line in result { 0 <= line.width <= width }
+  }
+
+  claim if width < @least_width() {
+    fails TooNarrow { needed } and needed == @least_width()
+  } else {
+    succeeds
+  }
+
+  claim every terminal: Terminal {
+    if succeeds and @suits(terminal) { are_printable(result, terminal) }
+  }
+
   needed = @least_width()
   if width < needed { fail TooNarrow { needed } }
 
@@ -103,14 +137,21 @@ pub fn Flow.wrap(self, width: Int) -> List<Line> fails TooNarrow {
 fn Flow.cut(self, characters: [Character], edit markers: OpenMarkers) -> List<Piece> {
   from self
 
+  claim every terminal: Terminal {
+    if @suits(terminal) { is_printable(result, terminal) }
+  }
+
   first = characters.first() else return []
   last = characters[characters.size - 1]
 
-  var line = List<Piece>()
   markers.advance(@pieces, first.piece)
-  for at in markers.openings { line.push(@pieces[at]) }
+  var line: List<Piece> =
+    markers.openings.map(at => Piece { ..@pieces[at], content: :open(@marker_at(at)) })
+  for at in first.piece..last.piece + 1 {
+    invariant every terminal: Terminal {
+      if @suits(terminal) { is_printable(line, terminal) }
+    }
 
-  for at in first.piece..=last.piece {
     piece = @pieces[at]
     start = if at == first.piece { first.start } else { 0 }
     end = if at == last.piece { last.end } else { piece.text().size }
@@ -123,11 +164,19 @@ fn Flow.cut(self, characters: [Character], edit markers: OpenMarkers) -> List<Pi
 
   markers.advance(@pieces, last.piece + 1)
   for at in reverse markers.openings {
-    :open(brackets) = @pieces[at].content else panic("only openings are listed")
-    line.push(Piece { ..@pieces[at], content: :close(brackets) })
+    invariant every terminal: Terminal {
+      if @suits(terminal) { is_printable(line, terminal) }
+    }
+
+    line.push(Piece { ..@pieces[at], content: :close(@marker_at(at)) })
   }
 
   line
+}
+
+fn Flow.marker_at(self, opening: Size) -> read Brackets {
+  :open(brackets) = @pieces[opening].content else panic("this piece opens a marker")
+  brackets
 }
 
 // Which of the pieces before `position` open a marker that isn't closed by then, outermost first.

@@ -1,7 +1,7 @@
 // Turns nested spans into a flat list of pieces.
 import ./abilities { Terminal }
 import ./address { Address, Addresses, encoded }
-import ./assignment { Assignment }
+import ./assignment { Assignment, all_usable }
 import ./commands { link_text }
 import ./marker { Brackets }
 import ./piece { Content, Piece, all_suit, filled, read_as }
@@ -22,8 +22,8 @@ type Label { url: Str, address: Address, first_piece: Size, start: ProofOnly<Pos
 
 spec data Position { cells: Int }
 
-spec fn Frame.is_supported(self, terminal: Terminal) -> Bool {
-  @look.is_supported(terminal) and (@link is none or terminal.links)
+spec fn Frame.suits(self, terminal: Terminal) -> Bool {
+  @look.is_supported(terminal) and @look.is_legible(terminal) and (@link is none or terminal.links)
 }
 
 // The cells once the frame has been closed, if these were there before.
@@ -75,7 +75,7 @@ spec fn extends(pieces: [Piece], earlier: [Piece]) -> Bool {
 pub fn lay_out(spans: [Span], assignment: Assignment, terminal: Terminal) -> List<Piece>
     fails RoleError {
   from spans, assignment
-  proved require every _, style in assignment.styles { style.alone().is_supported(terminal) }
+  proved require all_usable(assignment.styles, terminal)
 
   claim if succeeds { all_suit(result, terminal) }
   claim if succeeds {
@@ -87,7 +87,7 @@ pub fn lay_out(spans: [Span], assignment: Assignment, terminal: Terminal) -> Lis
   var pieces = List<Piece>(), nested = Addresses.new()
   var open: List<Frame> = [Frame { rest: spans, look: Look {}, link: none, ending: :nothing }]
   while open.pop() is some(frame) {
-    invariant every each in open { each.is_supported(terminal) }
+    invariant every each in open { each.suits(terminal) }
     invariant all_show(pieces, terminal)
     invariant every each in open { each.has_started(pieces, terminal) }
     invariant finished(open, filled(pieces, terminal), assignment, terminal)
@@ -119,12 +119,12 @@ fn start(
   terminal: Terminal,
 ) -> Frame? fails RoleError {
   from span, assignment
-  proved require outer.is_supported(terminal) and all_show(pieces, terminal)
-  proved require every _, style in assignment.styles { style.alone().is_supported(terminal) }
+  proved require outer.suits(terminal) and all_show(pieces, terminal)
+  proved require all_usable(assignment.styles, terminal)
 
   claim extends(pieces, old pieces) and all_show(pieces, terminal)
   claim if succeeds and result is some(inner) {
-    inner.is_supported(terminal) and inner.has_started(pieces, terminal)
+    inner.suits(terminal) and inner.has_started(pieces, terminal)
   }
 
   claim if succeeds {
@@ -184,7 +184,7 @@ fn start(
 }
 
 fn close(edit pieces: List<Piece>, take frame: Frame, terminal: Terminal) {
-  proved require frame.is_supported(terminal) and all_show(pieces, terminal)
+  proved require frame.suits(terminal) and all_show(pieces, terminal)
   proved require frame.has_started(pieces, terminal)
 
   claim extends(pieces, old pieces) and all_show(pieces, terminal)
@@ -213,12 +213,21 @@ fn close(edit pieces: List<Piece>, take frame: Frame, terminal: Terminal) {
         frame.show(:text(" <"), edit pieces)
         frame.show(:address(label.address), edit pieces)
         frame.show(:text(">"), edit pieces)
+        prove filled(pieces, terminal)
+          == filled(old pieces, terminal)
+            + painted(" <" + encoded(label.url) + ">", frame.look, link_text(frame.link))
       }
     }
   }
 }
 
 fn Frame.show(self, take content: Content, edit pieces: List<Piece>) {
+  claim every terminal: Terminal {
+    filled(pieces, terminal)
+      == filled(old pieces, terminal)
+        + Piece { content: old content, look: @look, link: @link }.cells(terminal)
+  }
+
   piece = Piece { content, look: @look, link: @link }
   if not piece.text().is_empty() { pieces.push(piece) }
 }

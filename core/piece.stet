@@ -30,7 +30,7 @@ pub fn Piece.text(self) -> Str {
 }
 
 pub spec fn Piece.suits(self, terminal: Terminal) -> Bool {
-  @look.is_supported(terminal) and (@link is none or terminal.links)
+  @look.is_supported(terminal) and @look.is_legible(terminal) and (@link is none or terminal.links)
 }
 
 pub spec fn Piece.cells(self, terminal: Terminal) -> [Cell] {

@@ -13,6 +13,8 @@ pub spec fn is_control(c: Char) -> Bool {
 
 // What text is shown as. Each control character becomes an escape, and the rest is left alone.
 pub spec fn made_safe(text: Str, ascii_only: Bool) -> [u8] {
+  claim every byte in result { byte != '\n' }
+
   text.chars.remaining().flat_map(c => shown_as(c, ascii_only))
 }
 

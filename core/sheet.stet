@@ -1,7 +1,8 @@
 // A theme that has been fitted to a terminal.
 import ./abilities { Terminal }
 import ./assignment { Assignment, all_allowed, all_usable, assign }
-import ./flow { Flow, Line, TooNarrow }
+import ./commands { is_harmless }
+import ./flow { Flow, Line, TooNarrow, is_printable }
 import ./grid { Alignment, lay_out_table }
 import ./layout { lay_out }
 import ./piece { write }
@@ -120,12 +121,22 @@ pub fn Sheet.render(self, spans: [Span]) -> Text fails RoleError {
 }
 
 // Returns the columns of the widest line, as wrapping would show it with unlimited room.
-pub fn Sheet.measure(self, spans: [Span]) -> Int fails RoleError { @flow(spans).full_width() }
+pub fn Sheet.measure(self, spans: [Span]) -> Int fails RoleError {
+  claim succeeds == are_known(spans, @assignment)
+
+  @flow(spans).full_width()
+}
 
 // Returns lines of at most `width` columns, without line feeds. Each can be printed alone. Fails if
 // some character wouldn't fit with the markers around it.
 pub fn Sheet.wrap(self, spans: [Span], width: Int) -> List<Text> fails RoleError | TooNarrow {
-  @write_lines(@flow(spans).wrap(width))
+  claim if succeeds {
+    every line in result { stands_alone(line, @terminal) }
+  }
+
+  claim (fails RoleError) == not are_known(spans, @assignment)
+
+  @flow(spans).wrap(width).map(line => @write_line(line))
 }
 
 // Returns the lines of a table of at most `width` columns. Each row is a list of cells, and each
@@ -136,14 +147,37 @@ pub fn Sheet.table(
   width: Int,
   alignments: [Alignment] = [],
 ) -> List<Text> fails RoleError | TooNarrow {
+  claim if succeeds {
+    every line in result { stands_alone(line, @terminal) }
+  }
+
+  claim (fails RoleError) == any row in rows {
+    any cell in row { not are_known(cell, @assignment) }
+  }
+
   cells = rows.map(row => row.map(cell => @flow(cell)))
-  @write_lines(lay_out_table(cells, width, alignments))
+  lay_out_table(cells, width, alignments).map(line => @write_line(line))
 }
 
 fn Sheet.flow(self, spans: [Span]) -> Flow fails RoleError {
+  claim succeeds == are_known(spans, @assignment)
+  claim if succeeds { result.suits(@terminal) }
+
   Flow.new(lay_out(spans, @assignment, @terminal), @terminal)
 }
 
-fn Sheet.write_lines(self, lines: [Line]) -> List<Text> {
-  lines.map(line => write(line.pieces, @terminal))
+fn Sheet.write_line(self, line: Line) -> Text {
+  proved require is_printable(line.pieces, @terminal)
+
+  claim stands_alone(result, @terminal)
+
+  write(line.pieces, @terminal)
+}
+
+// Whether it's a single line that keeps the rules of output when it's printed by itself.
+spec fn stands_alone(line: Str, terminal: Terminal) -> Bool {
+  shown = Screen {}.receive(line, terminal)
+  shown.is_at_rest()
+    and is_harmless(line)
+    and every cell in shown.cells { cell.byte != '\n' and cell.look.is_legible(terminal) }
 }
