@@ -51,6 +51,6 @@
 - A run of spaces carries on across the edges of roles and links, but a marked role with no content ends it. A role whose content is all dropped at a wrap shows no markers.
 - Spaces that follow only opening markers begin their line. A space in a marker is never a place to wrap.
 - A character of no width still counts as one: spaces after it don't begin the line, and a table pads up to it.
-- Characters of ambiguous width take one column. Under `ascii_only`, each escape in a flag or a joined emoji is a character of its own.
+- Characters of ambiguous width take one column, and a syllable or the like takes the columns of all its parts. No real emoji joins more than four, so in a longer chain each further one takes two more columns. Under `ascii_only`, each escape in a flag or a joined emoji is a character of its own.
 - An empty document needs a width of 0, so a negative width always fails, except for a table with no rows.
 - A column keeps its width even if its cells wrap to less, and one of no width still has its gaps. A cell's own spaces aren't padding, so a line may end in them. Alignments beyond the last column are ignored.

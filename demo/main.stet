@@ -1,5 +1,5 @@
-// Prints one build report as several kinds of terminal would get it. With the argument `here`, it
-// prints it just once, for the terminal that it's run in.
+// Prints one build report as several kinds of terminal would get it: as it is, wrapped, and with a
+// table. With the argument `here`, it prints it just once, for the terminal that it's run in.
 import terminal
 import termstyle { Role, Sheet, Span, Style, Terminal, Theme }
 
@@ -32,8 +32,26 @@ fn report() -> List<Span> {
   ]
 }
 
+fn listing() -> List<List<List<Span>>> {
+  [
+    ["File", "Lines", "Result"].map(title => [Span.role("heading", [:text(title)])]),
+    [[path("util.c")], [:text("7")], [:role("success", [:text("built with no errors")])]],
+    [[path("日本.c")], [:text("120")], [:role("error", [:text("failed")])]],
+    [[:text("total")], [:text("127")]],
+  ]
+}
+
+const width = 34
+
 fn show(title: Str, screen: Terminal) {
-  Console.print("-- {title}\n{Sheet.new(theme, screen).render(report())}\n")
+  sheet = Sheet.new(theme, screen)
+  Console.print("-- {title}\n{sheet.render(report())}\n")
+
+  Console.print("-- {title}, in {width} columns")
+  for line in sheet.wrap(report(), width) { Console.print(line) }
+  Console.print("")
+  for line in sheet.table(listing(), width, [:left, :right]) { Console.print(line) }
+  Console.print("")
 }
 
 fn main() {
