@@ -18,9 +18,6 @@ pub fn fit_columns(columns: [Column], room: Int) -> List<Int> {
   for at, column in columns {
     invariant widths.size == at and spare >= 0
     invariant widths.sum() + spare + columns[at..].sum(each => each.capped(limit)) == room
-    invariant every i in 0..at {
-      columns[i].least <= widths[i] <= max(columns[i].least, columns[i].full)
-    }
 
     width = column.capped(if spare > 0 { limit + 1 } else { limit })
     spare -= width - column.capped(limit)
@@ -37,6 +34,7 @@ fn highest_limit(columns: [Column], room: Int) -> Int {
 
   var low = 0, high = columns.map(column => column.full).max() else 0
   while low < high {
+    // `low` always fits, since a limit of 0 leaves each column at its least.
     invariant columns.sum(column => column.capped(low)) <= room
 
     middle = high - (high - low) / 2

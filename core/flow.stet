@@ -148,10 +148,6 @@ fn Flow.cut(self, characters: [Character], edit markers: OpenMarkers) -> List<Pi
   var line: List<Piece> =
     markers.openings.map(at => Piece { ..@pieces[at], content: :open(@marker_at(at)) })
   for at in first.piece..last.piece + 1 {
-    invariant every terminal: Terminal {
-      if @suits(terminal) { is_printable(line, terminal) }
-    }
-
     piece = @pieces[at]
     start = if at == first.piece { first.start } else { 0 }
     end = if at == last.piece { last.end } else { piece.text().size }
@@ -164,10 +160,6 @@ fn Flow.cut(self, characters: [Character], edit markers: OpenMarkers) -> List<Pi
 
   markers.advance(@pieces, last.piece + 1)
   for at in reverse markers.openings {
-    invariant every terminal: Terminal {
-      if @suits(terminal) { is_printable(line, terminal) }
-    }
-
     line.push(Piece { ..@pieces[at], content: :close(@marker_at(at)) })
   }
 

@@ -79,13 +79,9 @@ fn lay_out_row(row: [Flow], widths: [Int], alignments: [Alignment]) -> List<Line
   var lines: List<Line> = [Line {}], left = 0
   for column, cell in row {
     invariant column <= widths.size and left == widths[..column].sum() + gap * column
-    invariant every line in lines { line.width <= left }
-    invariant every line in lines { line.width <= table_width(widths) }
 
     is_right = alignments.get(column) is some(:right)
     for at, part in cell.wrap(widths[column]) {
-      invariant every line in lines { line.width <= table_width(widths) }
-      invariant at <= lines.size
       invariant every i, line in lines {
         line.width <= if i < at { left + widths[column] } else { left }
       }

@@ -20,6 +20,7 @@ type Ending = nothing | marker(read Brackets) | link(Label)
 type Label { url: Str, address: Address, first_piece: Size, start: ProofOnly<Position> }
   claim @address.text() == encoded(@url)
 
+// How many cells come before a label. The code only counts pieces, and the claims only see cells.
 spec data Position { cells: Int }
 
 spec fn Frame.suits(self, terminal: Terminal) -> Bool {
@@ -194,6 +195,7 @@ fn close(edit pieces: List<Piece>, take frame: Frame, terminal: Terminal) {
     :nothing => {}
     :marker(brackets) => frame.show(:close(brackets), edit pieces)
     :link(label) => {
+      // Neither the address nor its brackets need escapes.
       proof printable_ascii_is_safe(label.address.text(), terminal.ascii_only)
       proof printable_ascii_is_safe(" <", terminal.ascii_only)
       proof printable_ascii_is_safe(">", terminal.ascii_only)

@@ -55,7 +55,6 @@ pub fn break_lines(characters: [Character], width: Int) -> List<Extent> {
   var lines = List<Extent>(), start = 0
   loop {
     invariant cover(lines, characters, start)
-    invariant every line in lines { line.fits(characters, width) }
     invariant if columns_in(characters) <= width { lines.is_empty() }
     decreases characters.size - start
 
@@ -82,7 +81,6 @@ fn first_line_size(characters: [Character], width: Int) -> Size {
   fitting = count_fitting(characters, width)
   if fitting == characters.size { return fitting }
   for at in reverse 0..fitting + 1 {
-    proof start_is_no_wider(characters[..fitting], at)
     if ends_word(characters, at) { return at }
   }
 
@@ -99,9 +97,6 @@ fn count_fitting(characters: [Character], width: Int) -> Size {
 
   var used = 0
   for at, character in characters {
-    invariant used == columns_in(characters[..at]) and used <= width
-
-    proof start_is_no_wider(characters, at + 1)
     used += if at == 0 { character.alone } else { character.added }
     if used > width { return at }
   }
@@ -112,12 +107,4 @@ fn count_fitting(characters: [Character], width: Int) -> Size {
 // Whether a run of spaces starts here, with something before it.
 fn ends_word(characters: [Character], at: Size) -> Bool {
   0 < at < characters.size and characters[at].is_space and not characters[at - 1].is_space
-}
-
-proof fn start_is_no_wider(line: [Character], size: Int) {
-  require 0 <= size <= line.size
-
-  claim columns_in(line[..size]) <= columns_in(line)
-
-  if size < line.size { start_is_no_wider(line[..line.size - 1], size) }
 }

@@ -103,6 +103,5 @@ proof fn spelling_is_obeyed(earlier: [u8], command: Command, terminal: Terminal)
 
   if meant.reading is :text {
     command_is_obeyed(Screen {}.receive(earlier, terminal), command, terminal)
-    receives_in_turn(Screen {}, earlier, spelled(command), terminal)
   }
 }
