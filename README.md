@@ -82,6 +82,8 @@ In a pipe, that prints:
 - **A character** is what a reader sees as one, such as a letter with its accents, a flag, a joined emoji or an escape like `\x1b`. East Asian wide characters and emoji take two columns.
 - **Characters aren't joined across separate pieces of text.** If you split one between two `:text` spans, each part is measured alone and a line may end between them, though a terminal may draw them as one, in another width.
 
+Measuring, wrapping and tables each hold about 50 bytes for every character while they run.
+
 ## How roles are kept apart
 1. Each role gets its nearest supported style. Colors are compared as a reader sees them, so #ff0000 and #fe0000 are alike.
 2. If a distinct role would look like another, it tries a color that's nearly as close, then bold, underline or both.
