@@ -1,9 +1,8 @@
 # Notes
 
 ## Open questions about the spec
-- **Does a marked role that holds only line breaks have content?** Taken as yes, but none that a line shows. So once it's wrapped, its lines are empty and its markers appear nowhere, like the empty line inside a warning. The alternative is to show it as a role with no content, on one of its lines.
-- **Is a space with an accent on it a space?** Taken as no, since a reader sees one character. A line doesn't end there, and it's never dropped.
-- **Does an accent join the escape before it?** Taken as no, since an escape is as wide as it's spelled. The accent is a character of no width. A terminal may still join them, and if it makes a keycap of an escape's last digit, that takes a column more than was counted.
+- **What is the ellipsis under `ascii_only`?** Taken as `...`, in three columns. The ticket asks for U+2026 in one, but that terminal may take one of its bytes for a control character, and it's only ever sent ASCII. The alternative is a one-column sign such as `~`, which could pass for part of a file name.
+- **Are markers part of the look that the ellipsis takes?** Taken as yes, since without them rule 3 would break and a pipe wouldn't show what was cut off. So it's inside the markers of the first character that it replaces, as in `[warning: skipped '…']`, and they're closed and count toward the width.
 
 ## Rules that must always hold
 1. My terminal is never sent a color, an emphasis or a link that it didn't declare.
@@ -12,9 +11,10 @@
 4. Text from outside can't control my terminal. Its control characters are shown, and the rest of it is left alone.
 5. Each piece of text appears in its role's look, and no escape sequence is sent that changes nothing.
 6. A substituted color never makes text vanish into its background.
-7. No line of a wrapped document or a table is wider than I asked for.
+7. No line of a wrapped document, a table or a shortened document is wider than I asked for.
 8. Wrapping and tables lose nothing but the spaces at a wrap. Everything else appears once, in order, with the look and link that ordinary rendering gives it.
-9. Each of their lines, printed alone, keeps rules 1 to 6.
+9. Each of their lines, and a shortened one, keeps rules 1 to 6 when it's printed alone.
+10. What shortening keeps is the start of my document, in order, and the ellipsis is added exactly when something was left out.
 
 ## Other rules that a user would notice
 ### Decided by the owner
@@ -28,6 +28,9 @@
 - The search for styles is greedy, so it may report a collision that another choice would avoid, as with overlapping groups or markers that are alike.
 - A URL's scheme isn't checked.
 - A distinct role's fallback may add emphasis that the role turned off.
+- A marked role that holds only line breaks has content, but none that a wrapped line shows. So its lines are empty and its markers appear nowhere, like the empty line inside a warning.
+- A space with an accent on it isn't a space, since a reader sees one character. Wrapping doesn't end a line there, and never drops it.
+- An accent doesn't join the escape before it, since an escape is as wide as it's spelled. The accent is a character of no width, though a terminal may still join them.
 
 ### Styles, markers and links
 - Two colors are alike if they're under 0.07 apart in Oklab, and text needs 0.15 from its background. Text with less gets the nearest color that has enough, even if the terminal could show the one that was asked for.
@@ -54,3 +57,10 @@
 - Characters of ambiguous width take one column, and a syllable or the like takes the columns of all its parts. No real emoji joins more than four, so in a longer chain each further one takes two more columns. Under `ascii_only`, each escape in a flag or a joined emoji is a character of its own.
 - An empty document needs a width of 0, so a negative width always fails, except for a table with no rows.
 - A column keeps its width even if its cells wrap to less, and one of no width still has its gaps. A cell's own spaces aren't padding, so a line may end in them. Alignments beyond the last column are ignored.
+
+### Shortening
+- A line break becomes a space before anything else is settled. So it has its role's background and markers, and it's a space when a link's label is compared with its URL.
+- Spaces at the end count, so `ab ` doesn't fit in 2 columns and becomes `a…`, though wrapping would drop the space.
+- Whether a link's address is shown is settled before the cut. The angle brackets around it are text, so a cut address has no closing one.
+- A marked role with no content is a character here too, and an ellipsis that replaces it goes between its markers.
+- The width that's needed is that of the ellipsis in the first character's markers, or of the whole document if that's less.

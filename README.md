@@ -80,7 +80,7 @@ In a pipe, that prints:
 - **A line that's too long** ends before the last run of spaces that lets it fit, and that run is dropped. Failing that, it ends after the last character that fits.
 - **A table's columns** are two spaces apart. The widest are narrowed until it fits, and their cells are wrapped. Padding has no style or link, and no line ends in it.
 - **A character** is what a reader sees as one, such as a letter with its accents, a flag, a joined emoji or an escape like `\x1b`. East Asian wide characters and emoji take two columns.
-- **Characters aren't joined across separate pieces of text.** If you split one between two `:text` spans, each part is measured alone and a line may end between them, though a terminal may draw them as one, in another width.
+- **Characters aren't joined across separate pieces of text.** If you split one between two `:text` spans, each part is measured alone and a line may end between them, though a terminal may draw them as one, in another width. The same goes for an accent after an escape: it's measured alone, as a character of no width, though a terminal may draw it on the escape's last letter or digit. If that makes a keycap, it takes a column more than was counted.
 
 Measuring, wrapping and tables each hold about 50 bytes for every character while they run.
 
