@@ -7,7 +7,7 @@ import ./marker { Brackets }
 import ./piece { Content, Piece, all_suit, filled, read_as }
 import ./safe_text { made_safe, never_shrinks, printable_ascii_is_safe }
 import ./screen { Cell, painted, text_of }
-import ./span { Span, after_label, are_known, cells_of, is_known, span_cells }
+import ./span { Breaks, Span, after_label, are_known, cells_of, is_known, span_cells }
 import ./style { Look }
 import ./theme { RoleError }
 
@@ -43,15 +43,28 @@ spec fn Frame.closed(self, cells: [Cell], terminal: Terminal) -> [Cell] {
 spec fn finished(
   open: [Frame],
   cells: [Cell],
+  breaks: Breaks,
   assignment: Assignment,
   terminal: Terminal,
 ) -> [Cell] {
   frame = open.last() else return cells
-  finished(open[..open.size - 1], frame.finished(cells, assignment, terminal), assignment, terminal)
+  finished(
+    open[..open.size - 1],
+    frame.finished(cells, breaks, assignment, terminal),
+    breaks,
+    assignment,
+    terminal,
+  )
 }
 
-spec fn Frame.finished(self, cells: [Cell], assignment: Assignment, terminal: Terminal) -> [Cell] {
-  @closed(cells + cells_of(@rest, @look, link_text(@link), assignment, terminal), terminal)
+spec fn Frame.finished(
+  self,
+  cells: [Cell],
+  breaks: Breaks,
+  assignment: Assignment,
+  terminal: Terminal,
+) -> [Cell] {
+  @closed(cells + cells_of(@rest, @look, link_text(@link), breaks, assignment, terminal), terminal)
 }
 
 spec fn Frame.has_started(self, pieces: [Piece], terminal: Terminal) -> Bool {
@@ -73,14 +86,18 @@ spec fn extends(pieces: [Piece], earlier: [Piece]) -> Bool {
 }
 
 // This keeps its own stack, so that no depth of nesting overflows the program's.
-pub fn lay_out(spans: [Span], assignment: Assignment, terminal: Terminal) -> List<Piece>
-    fails RoleError {
+pub fn lay_out(
+  spans: [Span],
+  breaks: Breaks,
+  assignment: Assignment,
+  terminal: Terminal,
+) -> List<Piece> fails RoleError {
   from spans, assignment
   proved require all_usable(assignment.styles, terminal)
 
   claim if succeeds { all_suit(result, terminal) }
   claim if succeeds {
-    filled(result, terminal) == cells_of(spans, Look {}, [], assignment, terminal)
+    filled(result, terminal) == cells_of(spans, Look {}, [], breaks, assignment, terminal)
   }
 
   claim succeeds == are_known(spans, assignment)
@@ -91,8 +108,8 @@ pub fn lay_out(spans: [Span], assignment: Assignment, terminal: Terminal) -> Lis
     invariant every each in open { each.suits(terminal) }
     invariant all_show(pieces, terminal)
     invariant every each in open { each.has_started(pieces, terminal) }
-    invariant finished(open, filled(pieces, terminal), assignment, terminal)
-      == cells_of(spans, Look {}, [], assignment, terminal)
+    invariant finished(open, filled(pieces, terminal), breaks, assignment, terminal)
+      == cells_of(spans, Look {}, [], breaks, assignment, terminal)
     invariant are_known(spans, assignment)
       == every each in open { are_known(each.rest, assignment) }
 
@@ -102,7 +119,7 @@ pub fn lay_out(spans: [Span], assignment: Assignment, terminal: Terminal) -> Lis
     }
 
     open.push(Frame { ..frame, rest: frame.rest[1..] })
-    if start(edit pieces, edit nested, span, frame, assignment, terminal) is some(inner) {
+    if start(edit pieces, edit nested, span, frame, breaks, assignment, terminal) is some(inner) {
       open.push(inner)
     }
   }
@@ -116,6 +133,7 @@ fn start(
   edit nested: Addresses,
   take span: read Span,
   outer: Frame,
+  breaks: Breaks,
   take assignment: read Assignment,
   terminal: Terminal,
 ) -> Frame? fails RoleError {
@@ -130,9 +148,9 @@ fn start(
 
   claim if succeeds {
     filled(old pieces, terminal)
-        + span_cells(span, outer.look, link_text(outer.link), assignment, terminal)
+        + span_cells(span, outer.look, link_text(outer.link), breaks, assignment, terminal)
       == if result is some(inner) {
-        inner.finished(filled(pieces, terminal), assignment, terminal)
+        inner.finished(filled(pieces, terminal), breaks, assignment, terminal)
       } else {
         filled(pieces, terminal)
       }
@@ -147,7 +165,7 @@ fn start(
       none
     }
     :line_break => {
-      outer.show(:line_break, edit pieces)
+      outer.show(if breaks is :kept { :line_break } else { :text(" ") }, edit pieces)
       none
     }
     :role(name, content) => {

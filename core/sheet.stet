@@ -103,7 +103,7 @@ pub fn Sheet.render(self, spans: [Span]) -> Text fails RoleError {
   claim if succeeds { Screen {}.receive(result, @terminal).is_at_rest() }
   claim if succeeds {
     Screen {}.receive(result, @terminal).cells
-      == cells_of(spans, Look {}, [], @assignment, @terminal)
+      == cells_of(spans, Look {}, [], :kept, @assignment, @terminal)
   }
 
   claim succeeds == are_known(spans, @assignment)
@@ -116,8 +116,8 @@ pub fn Sheet.render(self, spans: [Span]) -> Text fails RoleError {
     every c in result.chars { c is '\n' | '\u{1b}' or not is_control(c) }
   }
 
-  proof nothing_vanishes(spans, Look {}, [], @assignment, @terminal)
-  write(lay_out(spans, @assignment, @terminal), @terminal)
+  proof nothing_vanishes(spans, Look {}, [], :kept, @assignment, @terminal)
+  write(lay_out(spans, :kept, @assignment, @terminal), @terminal)
 }
 
 // Returns the columns of the widest line, as wrapping would show it with unlimited room.
@@ -163,7 +163,7 @@ fn Sheet.flow(self, spans: [Span]) -> Flow fails RoleError {
   claim succeeds == are_known(spans, @assignment)
   claim if succeeds { result.suits(@terminal) }
 
-  Flow.new(lay_out(spans, @assignment, @terminal), @terminal)
+  Flow.new(lay_out(spans, :kept, @assignment, @terminal), @terminal)
 }
 
 fn Sheet.write_line(self, line: Line) -> Text {

@@ -15,32 +15,38 @@ pub type Span =
   // A URL and its label. On a terminal without links, the URL follows the label in angle brackets.
   | link(Text, List<Span>)
 
+// Whether a line break ends its line, or is taken for a text of one space.
+pub type Breaks = kept | as_spaces
+
 // The cells that the spans should fill, where the text around them has this look and link.
 pub spec fn cells_of(
   spans: [Span],
   look: Look,
   link: [u8],
+  breaks: Breaks,
   assignment: Assignment,
   terminal: Terminal,
 ) -> [Cell] {
   span = spans.first() else return []
-  span_cells(span, look, link, assignment, terminal)
-    + cells_of(spans[1..], look, link, assignment, terminal)
+  span_cells(span, look, link, breaks, assignment, terminal)
+    + cells_of(spans[1..], look, link, breaks, assignment, terminal)
 }
 
 pub spec fn span_cells(
   span: Span,
   look: Look,
   link: [u8],
+  breaks: Breaks,
   assignment: Assignment,
   terminal: Terminal,
 ) -> [Cell] {
   match span {
     :text(text) => painted(made_safe(text, terminal.ascii_only), look, link)
+    :line_break if breaks is :as_spaces => painted(" ", look, link)
     :line_break => painted("\n", Look { ..look, background: :default }, link)
     :role(name, content) => {
       inner = assignment.look_in(name, look, terminal)
-      body = cells_of(content, inner, link, assignment, terminal)
+      body = cells_of(content, inner, link, breaks, assignment, terminal)
       if assignment.markers.get(name) is some(brackets) {
         painted(made_safe(brackets.open, terminal.ascii_only), inner, link)
           + body
@@ -49,10 +55,11 @@ pub spec fn span_cells(
         body
       }
     }
-    :link(url, content) if url.is_empty() => cells_of(content, look, link, assignment, terminal)
+    :link(url, content) if url.is_empty() =>
+      cells_of(content, look, link, breaks, assignment, terminal)
     :link(url, content) => {
       inner = if terminal.links { encoded(url) } else { link }
-      label = cells_of(content, look, inner, assignment, terminal)
+      label = cells_of(content, look, inner, breaks, assignment, terminal)
       label + painted(after_label(text_of(label), url, terminal), look, inner)
     }
   }
@@ -87,30 +94,32 @@ pub proof fn nothing_vanishes(
   spans: [Span],
   look: Look,
   link: [u8],
+  breaks: Breaks,
   assignment: Assignment,
   terminal: Terminal,
 ) {
   require all_usable(assignment.styles, terminal) and look.is_legible(terminal)
 
-  claim are_legible(cells_of(spans, look, link, assignment, terminal), terminal)
+  claim are_legible(cells_of(spans, look, link, breaks, assignment, terminal), terminal)
 
   if spans.first() is some(span) {
-    nothing_vanishes(spans[1..], look, link, assignment, terminal)
+    nothing_vanishes(spans[1..], look, link, breaks, assignment, terminal)
     if span is :role(name, content) {
       nothing_vanishes(
         content,
         assignment.look_in(name, look, terminal),
         link,
+        breaks,
         assignment,
         terminal,
       )
     }
 
     if span is :link(url, content) {
-      nothing_vanishes(content, look, link, assignment, terminal)
-      nothing_vanishes(content, look, encoded(url), assignment, terminal)
+      nothing_vanishes(content, look, link, breaks, assignment, terminal)
+      nothing_vanishes(content, look, encoded(url), breaks, assignment, terminal)
     }
 
-    prove are_legible(span_cells(span, look, link, assignment, terminal), terminal)
+    prove are_legible(span_cells(span, look, link, breaks, assignment, terminal), terminal)
   }
 }
