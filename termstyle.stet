@@ -2,7 +2,7 @@
 //
 // Write output as `Span`s in named roles, and give each role a style in a `Theme`. `Sheet.new` fits
 // the theme to a `Terminal`, and `Sheet.render` returns the text to print. `Sheet.measure`,
-// `Sheet.wrap` and `Sheet.table` fit output to a width.
+// `Sheet.wrap`, `Sheet.table` and `Sheet.shorten` fit output to a width.
 
 pub module
 

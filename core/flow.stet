@@ -1,6 +1,7 @@
-// A document that has been split into characters, so that it can be measured and wrapped.
+// A document that has been split into characters, so that it can be measured, wrapped and
+// shortened.
 import ./abilities { Terminal }
-import ./glyph { glyphs }
+import ./glyph { glyphs, text_width }
 import ./marker { Brackets }
 import ./paragraph { Character, break_lines, width_of }
 import ./piece { Piece, all_suit }
@@ -159,11 +160,61 @@ fn Flow.cut(self, characters: [Character], edit markers: OpenMarkers) -> List<Pi
   }
 
   markers.advance(@pieces, last.piece + 1)
+  @close_markers(edit line, markers)
+  line
+}
+
+// Returns the whole flow if it fits, or else as much of its start as fits before an ellipsis.
+pub fn Flow.shorten(self, width: Int, ascii_only: Bool) -> Line fails TooNarrow {
+  [characters] = @paragraphs else panic("line breaks are laid out as spaces for shortening")
+  full = width_of(characters)
+  if full <= width { return Line { pieces: @pieces, width: full } }
+
+  // The ellipsis stands where a character would, inside that character's markers. So a later
+  // place for it is never narrower than an earlier one.
+  ellipsis = ellipsis_for(ascii_only)
+  var replaced: Character? = none, line_width = 0, needed = full, used = 0
+  for character in characters {
+    used += character.added
+    columns = used - text_width(@text_of(character), ascii_only) + ellipsis.width
+    needed = min(needed, columns)
+    if columns > width { break }
+    replaced = character
+    line_width = columns
+  }
+
+  character = replaced else fail TooNarrow { needed }
+  Line { pieces: @end_at(character, ellipsis.text), width: line_width }
+}
+
+data Ellipsis { text: Str, width: Size }
+
+// A terminal that doesn't know UTF-8 could take a byte of U+2026 for a control character.
+fn ellipsis_for(ascii_only: Bool) -> Ellipsis {
+  if ascii_only { Ellipsis { text: "...", width: 3 } } else { Ellipsis { text: "…", width: 1 } }
+}
+
+fn Flow.text_of(self, character: Character) -> Str {
+  @pieces[character.piece].text()[character.start..character.end]
+}
+
+// All that comes before the character, and then the ending in its look, link and markers.
+fn Flow.end_at(self, character: Character, take ending: Str) -> List<Piece> {
+  piece = @pieces[character.piece]
+  var line = copy @pieces[..character.piece], markers = OpenMarkers {}
+  line.push(Piece { ..piece, content: :text(piece.text()[..character.start]) })
+  line.push(Piece { ..piece, content: :text(ending) })
+  markers.advance(@pieces, character.piece)
+  @close_markers(edit line, markers)
+  line
+}
+
+fn Flow.close_markers(self, edit line: List<Piece>, markers: OpenMarkers) {
+  from self
+
   for at in reverse markers.openings {
     line.push(Piece { ..@pieces[at], content: :close(@marker_at(at)) })
   }
-
-  line
 }
 
 fn Flow.marker_at(self, opening: Size) -> read Brackets {

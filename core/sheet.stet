@@ -8,7 +8,7 @@ import ./layout { lay_out }
 import ./piece { write }
 import ./safe_text { is_control }
 import ./screen { Screen }
-import ./span { Span, are_known, are_legible, cells_of, nothing_vanishes }
+import ./span { Breaks, Span, are_known, are_legible, cells_of, nothing_vanishes }
 import ./style { Look }
 import ./substitute { nearest_style }
 import ./theme { RoleError, RolePair, Theme, quoted }
@@ -159,11 +159,18 @@ pub fn Sheet.table(
   lay_out_table(cells, width, alignments).map(line => @write_line(line))
 }
 
-fn Sheet.flow(self, spans: [Span]) -> Flow fails RoleError {
+// Returns one line of at most `width` columns, with a space for each line break. If the document
+// doesn't fit, the line has its start and then an ellipsis, which is "..." under `ascii_only`.
+// Fails if neither the document nor an ellipsis, in the markers of its first character, would fit.
+pub fn Sheet.shorten(self, spans: [Span], width: Int) -> Text fails RoleError | TooNarrow {
+  @write_line(@flow(spans, :as_spaces).shorten(width, @terminal.ascii_only))
+}
+
+fn Sheet.flow(self, spans: [Span], breaks: Breaks = :kept) -> Flow fails RoleError {
   claim succeeds == are_known(spans, @assignment)
   claim if succeeds { result.suits(@terminal) }
 
-  Flow.new(lay_out(spans, :kept, @assignment, @terminal), @terminal)
+  Flow.new(lay_out(spans, breaks, @assignment, @terminal), @terminal)
 }
 
 fn Sheet.write_line(self, line: Line) -> Text {

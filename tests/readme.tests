@@ -1,4 +1,4 @@
-// README.md's theme, which the tests of measuring, wrapping and tables share.
+// README.md's theme, which the tests of measuring, wrapping, tables and shortening share.
 import termstyle { Role, Sheet, Span, Style, Terminal, Theme }
 
 const theme = Theme {
