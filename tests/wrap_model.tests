@@ -1,5 +1,6 @@
-// A slow model of measuring and wrapping, written from the rules alone. It takes each character's
-// look and link from ordinary rendering, and the strict screen reads each wrapped line by itself.
+// A slow model of measuring, wrapping and cutting a line short, written from the rules alone. It
+// takes each character's look and link from ordinary rendering, and the strict screen reads each
+// line by itself.
 import random
 import termstyle { Role, Sheet, Span, Style, Terminal, Theme, TooNarrow }
 import ./screen { Cell, display, text_of }
@@ -165,6 +166,26 @@ fn Model.wrap_line(self, characters: [Character], width: Int) -> List<Line> {
 
   if next == characters.size { return [@line(characters[..end])] }
   [@line(characters[..end])] + @wrap_line(characters[next..], width)
+}
+
+// The first line with an ellipsis in place of each character in turn, and nothing after that.
+pub fn Model.cuts(self) -> List<Line> {
+  characters = @paragraphs[0]
+  List.filled_by(characters.size, kept => {
+    at = characters[kept].at
+
+    // A role with no content has its look only in its marker.
+    cell = @tokens[at].cells.first() else @tokens[at - 1].cells[0]
+    var changed = self
+    changed.tokens[at] = Token {
+      kind: :character,
+      shown: "…",
+      width: 1,
+      cells: [Cell { ..cell, char: '…' }],
+    }
+
+    changed.line(characters[..kept + 1])
+  })
 }
 
 fn compare(nodes: [Node], sheet: Sheet, terminal: Terminal) {
