@@ -14,6 +14,8 @@ pub fn glyphs(text: Str, ascii_only: Bool) -> Glyphs {
 // An escape stands alone, so only the text between escapes is joined into graphemes.
 pub Glyphs is Iterator {
   fn next(edit self) -> Glyph? {
+    claim if result is some(glyph) { glyph.size > 0 }
+
     if @plain.rest.is_empty() {
       (plain, rest) = unicode.split_prefix_where(@rest, c => not needs_escape(c, @ascii_only))
       @plain = unicode.graphemes(plain)

@@ -95,7 +95,7 @@ pub fn lay_out(
   from spans, assignment
   proved require all_usable(assignment.styles, terminal)
 
-  claim if succeeds { all_suit(result, terminal) }
+  claim if succeeds { all_show(result, terminal) }
   claim if succeeds {
     filled(result, terminal) == cells_of(spans, Look {}, [], breaks, assignment, terminal)
   }

@@ -2,10 +2,10 @@
 import ./abilities { Terminal }
 import ./assignment { Assignment, all_allowed, all_usable, assign }
 import ./commands { is_harmless }
-import ./flow { Flow, Line, TooNarrow, is_printable }
+import ./flow { Flow, Line, TooNarrow, is_cut_short, is_printable }
 import ./grid { Alignment, lay_out_table }
 import ./layout { lay_out }
-import ./piece { write }
+import ./piece { filled, write }
 import ./safe_text { is_control }
 import ./screen { Screen }
 import ./span { Breaks, Span, are_known, are_legible, cells_of, nothing_vanishes }
@@ -163,12 +163,24 @@ pub fn Sheet.table(
 // doesn't fit, the line has its start and then an ellipsis, which is "..." under `ascii_only`.
 // Fails if neither the document nor an ellipsis, in the markers of its first character, would fit.
 pub fn Sheet.shorten(self, spans: [Span], width: Int) -> Text fails RoleError | TooNarrow {
-  @write_line(@flow(spans, :as_spaces).shorten(width, @terminal.ascii_only))
+  claim if succeeds { stands_alone(result, @terminal) }
+  claim (fails RoleError) == not are_known(spans, @assignment)
+
+  spec whole = cells_of(spans, Look {}, [], :as_spaces, @assignment, @terminal)
+  claim if succeeds {
+    shown = Screen {}.receive(result, @terminal).cells
+    shown == whole or is_cut_short(shown, whole, @terminal)
+  }
+
+  @write_line(@flow(spans, :as_spaces).shorten(width, @terminal))
 }
 
 fn Sheet.flow(self, spans: [Span], breaks: Breaks = :kept) -> Flow fails RoleError {
   claim succeeds == are_known(spans, @assignment)
   claim if succeeds { result.suits(@terminal) }
+  claim if succeeds {
+    result.cells(@terminal) == cells_of(spans, Look {}, [], breaks, @assignment, @terminal)
+  }
 
   Flow.new(lay_out(spans, breaks, @assignment, @terminal), @terminal)
 }
@@ -177,6 +189,7 @@ fn Sheet.write_line(self, line: Line) -> Text {
   proved require is_printable(line.pieces, @terminal)
 
   claim stands_alone(result, @terminal)
+  claim Screen {}.receive(result, @terminal).cells == filled(line.pieces, @terminal)
 
   write(line.pieces, @terminal)
 }
