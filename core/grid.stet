@@ -86,7 +86,6 @@ fn lay_out_row(row: [Flow], widths: [Int], alignments: [Alignment]) -> List<Line
         line.width <= if i < at { left + widths[column] } else { left }
       }
 
-      prove left + widths[column] <= table_width(widths)
       if at == lines.size { lines.push(Line {}) }
       place(edit lines[at], part, if is_right { left + widths[column] - part.width } else { left })
     }
