@@ -1,5 +1,5 @@
 # termstyle
-Renders nested colors, emphasis and links for a terminal that you describe, from true color down to a pipe. You write output in named roles and give each a style. A role gets the nearest style that the terminal has, and roles that mean different things are kept looking different, with bold, underline or text markers if need be. It can also wrap that output to a width, and line it up in tables.
+Renders nested colors, emphasis and links for a terminal that you describe, from true color down to a pipe. You write output in named roles and give each a style. A role gets the nearest style that the terminal has, and roles that mean different things are kept looking different, with bold, underline or text markers if need be. It can also wrap that output to a width, line it up in tables, or shorten it to one line.
 
 Add it with `stet add PATH/TO/THIS/FOLDER local/termstyle`, and then:
 
@@ -30,7 +30,7 @@ On a color terminal, that's an amber warning with a cyan path. In a pipe it's:
 
     [warning: skipped 'a\tb.txt'], see the help <https://example.com/help>
 
-demo/main.stet prints one report for six kinds of terminal: as it is, wrapped, and with a table. Build it with `stet build demo/main.stet -o tmp/demo`, and run `tmp/demo`.
+demo/main.stet prints one report for six kinds of terminal: as it is, wrapped, shortened, and with a table. Build it with `stet build demo/main.stet -o tmp/demo`, and run `tmp/demo`.
 
 ## The pieces
 | Name | What it is |
@@ -44,9 +44,10 @@ demo/main.stet prints one report for six kinds of terminal: as it is, wrapped, a
 | `Sheet.new(theme, terminal)` | Fits the theme to the terminal. It fails with a `Collision` if distinct roles can't be kept apart, and with a `RoleError` if the theme is malformed. Make a sheet once, since 20 roles take a few milliseconds. |
 | `Sheet.new_lossy(theme, terminal)` | The same, but lists collisions in `sheet.collisions` and carries on. |
 | `sheet.render(spans)` | Returns the text to print. It fails with a `RoleError` for a role that the theme lacks. |
-| `sheet.measure(spans)` | Returns the columns of the widest line. This and the next two fail for an unknown role as `render` does. |
+| `sheet.measure(spans)` | Returns the columns of the widest line. This and the next three fail for an unknown role as `render` does. |
 | `sheet.wrap(spans, width)` | Returns a list of lines. It fails with `TooNarrow { needed }` if some character won't fit with the markers around it. |
 | `sheet.table(rows, width, alignments)` | The same for a table. A row is a list of cells, and a cell is a list of spans. Each column's `Alignment` is `:left` or `:right`, and those that you leave out are `:left`. |
+| `sheet.shorten(spans, width)` | Returns one line, which ends with an ellipsis if the document didn't fit. It fails with `TooNarrow { needed }` if there's no room for the document, or for an ellipsis in its first character's markers. |
 
 The package does no input or output. It assumes xterm's colors, light on black, unless you set the terminal's `foreground`, `background` and `named_colors`. Do set them for a light terminal, or black text will be turned gray to keep it legible.
 
@@ -82,7 +83,24 @@ In a pipe, that prints:
 - **A character** is what a reader sees as one, such as a letter with its accents, a flag, a joined emoji or an escape like `\x1b`. East Asian wide characters and emoji take two columns.
 - **Characters aren't joined across separate pieces of text.** If you split one between two `:text` spans, each part is measured alone and a line may end between them, though a terminal may draw them as one, in another width. The same goes for an accent after an escape: it's measured alone, as a character of no width, though a terminal may draw it on the escape's last letter or digit. If that makes a keycap, it takes a column more than was counted.
 
-Measuring, wrapping and tables each hold about 50 bytes for every character while they run.
+A status or progress line has to stay on one row, so shorten it instead:
+
+```stet
+for width in [39, 30, 22] { Console.print(sheet.shorten([skipped], width)) }
+```
+
+In a pipe, that prints:
+
+    [warning: skipped 'my notes.txt' today]
+    [warning: skipped 'my notes…']
+    [warning: skipped '…']
+
+- **Each line break becomes a space.** If the document then fits, it's shown whole.
+- **Otherwise it keeps as many whole characters as fit** before an ellipsis, even if that ends inside a word or in spaces. Nothing is padded, and there's no line feed.
+- **The ellipsis has the look, link and markers of the first character that it replaces.** It's `…` in one column, or `...` in three under `ascii_only`.
+- **A link that's cut** still leads to its whole address. An address that's shown is cut like any other text.
+
+Measuring, wrapping, tables and shortening each hold about 50 bytes for every character while they run, even one that's cut off.
 
 ## How roles are kept apart
 1. Each role gets its nearest supported style. Colors are compared as a reader sees them, so #ff0000 and #fe0000 are alike.
@@ -106,11 +124,12 @@ Proved, for every theme, terminal and document:
 - Each sheet checks every pair of distinct roles as it's made, and reports exactly those that fail. In any nesting of the theme's roles, a pair that passes differs in emphasis, or by 0.07 in its text's color or its background, or has markers that differ where they meet the content, whatever is written around them. That holds whether or not bold brightens. It's about text whose innermost role is one of the two, and takes dim to keep three fifths of a color. Markers are compared as characters, so a Latin and a Cyrillic a differ, and they needn't show where a role ends: `'a'b'c'` may be two quoted pieces, or one inside another.
 - `new_lossy` fails only for a malformed theme, `new` only for that or a collision, and `render` only for a role that the theme lacks.
 
-Proved of measuring, wrapping and tables:
+Proved of measuring, wrapping, tables and shortening:
 - Each line, printed alone, uses only what the terminal declared, and ends in the default style with no link open. It has no line feed, no control character but the package's own sequences, no sequence that changes nothing, and no text that's too near its background.
 - By the package's own count of columns, no line is wider than you asked for. That the count matches what's printed is only tested.
 - The places chosen for wrapping put every character on one line, in order, except for spaces after a line's end, and text that fits isn't wrapped. Splitting a document into characters, and making lines from those places, are only tested.
-- All three fail with a `RoleError` exactly when the theme lacks a role, whatever the width.
+- A shortened line shows the whole document, with a space for each line break, if that fits by the package's count. Otherwise it shows the document's start, in its looks and links, and then an ellipsis in the look and link of what came next, so something was left out. That the cut falls between characters, and that only closing markers follow the ellipsis, are only tested.
+- All four fail with a `RoleError` exactly when the theme lacks a role, whatever the width.
 
 Only tested:
 - How a color becomes a point in Oklab, and how bold and dim change it. The proofs take those as given, and the tests compare them with a second version in tests/eye.tests.
@@ -120,4 +139,5 @@ Only tested:
 - How each escape is spelled, which characters of a URL are percent-encoded, which role a `RoleError` names, and that error messages are safe to print.
 - That no sequence holds a code that it could do without.
 - The rest of measuring, wrapping and tables, against slow models in tests/: the width that's measured or needed, when a width is refused, where lines end, that each keeps its text, markers, looks and links, and how columns are narrowed and padded.
-- That rendering, measuring, wrapping and tables take time in proportion to their input and output.
+- The rest of shortening, against a slow model and examples: that it keeps as much as it can, which markers are around the ellipsis, when a width is refused, and that the width it asks for is the least.
+- That rendering, measuring, wrapping, tables and shortening take time in proportion to their input and output.

@@ -1,5 +1,6 @@
-// Prints one build report as several kinds of terminal would get it: as it is, wrapped, and with a
-// table. With the argument `here`, it prints it just once, for the terminal that it's run in.
+// Prints one build report as several kinds of terminal would get it: as it is, wrapped, shortened,
+// and with a table. With the argument `here`, it prints it just once, for the terminal that it's
+// run in.
 import terminal
 import termstyle { Role, Sheet, Span, Style, Terminal, Theme }
 
@@ -49,7 +50,7 @@ fn show(title: Str, screen: Terminal) {
 
   Console.print("-- {title}, in {width} columns")
   for line in sheet.wrap(report(), width) { Console.print(line) }
-  Console.print("")
+  Console.print("\n{sheet.shorten(report(), width)}\n")
   for line in sheet.table(listing(), width, [:left, :right]) { Console.print(line) }
   Console.print("")
 }

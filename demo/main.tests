@@ -28,3 +28,8 @@ test "the report and the table fit a narrow pipe" {
     "total       127",
   ]
 }
+
+test "the report can be shortened to one line" {
+  expect Sheet.new(theme, Terminal {}).shorten(report(), width)
+    == "Building 'src/' [success: compil…]"
+}

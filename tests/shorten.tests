@@ -68,6 +68,7 @@ test "the ellipsis is inside the markers of the first character that it replaces
   expect pipe().shorten([skipped()], 38) == "[warning: skipped 'my notes.txt' tod…]"
   expect pipe().shorten([skipped()], 34) == "[warning: skipped 'my notes.txt'…]"
   expect pipe().shorten([skipped()], 33) == "[warning: skipped 'my notes.tx…']"
+  expect pipe().shorten([skipped()], 30) == "[warning: skipped 'my notes…']"
   expect pipe().shorten([skipped()], 22) == "[warning: skipped '…']"
   expect pipe().shorten([skipped()], each(21, 20, 19)) == "[warning: skipped…]"
   expect pipe().shorten([skipped()], 12) == "[warning: …]"
