@@ -113,31 +113,37 @@ This holds under nesting too. If a warning differs from an error only by not bei
 ## What's proved, and what's tested
 The proofs about `render` are about the bytes that it returns, as a strict terminal reads them. That terminal is written out in core/screen.stet, and what a document should show is in core/span.stet. That real terminals behave like it isn't proved. The proofs cover the calls that return, and don't rule out a panic.
 
+Distances between colors are in Oklab, where black to white is 1.
+
 Proved, for every theme, terminal and document:
 - Output uses no color, emphasis or link that the terminal didn't declare, is never both bold and dim, and is all ASCII under `ascii_only`.
 - It ends in the default style, with no link open and no sequence unfinished.
 - The screen shows exactly the document's text, markers and addresses, in order, each in the look and link of the spans around it. A role inherits what its fitted style leaves out, though it may give up colors or dim if together they'd hide its text.
-- Each control character in text becomes an escape in printable ASCII, and the rest is left alone. The only control characters in the output are line breaks and the package's own sequences. A link's address has only visible ASCII.
+- Each control character in text becomes an escape in printable ASCII. The rest is left alone, unless `ascii_only` has it spelled out too. The only control characters in the output are line breaks and the package's own sequences. A link's address has only visible ASCII.
 - Every sequence changes something. At most one for the look and one for the link come before each piece of text, or at the end. A space or a line break counts as text, though its color can't be seen.
-- All text is at least 0.15 from its background as it's drawn, whether normal, bold or dim, and whether or not bold brightens it. The terminal's own two default colors are taken to pass, unless they're dimmed.
+- All text is at least 0.15 from its background as it's drawn, whether normal, bold or dim, and whether or not bold brightens it. The terminal's own two default colors are taken to pass, unless they're dimmed. Hue counts toward that distance, so a pair such as yellow on green passes though it's hard to read.
 - A role that isn't in a `distinct` group has no marker, and keeps its style if the terminal has it and it's legible. On a terminal with bold, it has to be legible in bold too. Wherever it's nested, it has the weight that it asked for or else the normal one, and no emphasis that it turned off. No role gets a marker but its own.
-- Each sheet checks every pair of distinct roles as it's made, and reports exactly those that fail. In any nesting of the theme's roles, a pair that passes differs in emphasis, or by 0.07 in its text's color or its background, or has markers that differ where they meet the content, whatever is written around them. That holds whether or not bold brightens. It's about text whose innermost role is one of the two, and takes dim to keep three fifths of a color. Markers are compared as characters, so a Latin and a Cyrillic a differ, and they needn't show where a role ends: `'a'b'c'` may be two quoted pieces, or one inside another.
+- Two distinct roles are either reported as a collision, or differ however they're nested. They differ in emphasis, by 0.07 in their text's color or background, or in their markers. That holds whether or not bold brightens, and takes dim to keep three fifths of a color. It's only about text whose innermost role is one of the two.
+- Markers that keep two roles apart differ right next to the content, whatever is written around them. They're compared as characters, so a Latin and a Cyrillic a differ. They needn't show where a role ends: `'a'b'c'` may be two quoted pieces, or one inside another. Text can also imitate a marker.
 - `new_lossy` fails only for a malformed theme, `new` only for that or a collision, and `render` only for a role that the theme lacks.
 
 Proved of measuring, wrapping, tables and shortening:
 - Each line, printed alone, uses only what the terminal declared, and ends in the default style with no link open. It has no line feed, no control character but the package's own sequences, no sequence that changes nothing, and no text that's too near its background.
-- By the package's own count of columns, no line is wider than you asked for. That the count matches what's printed is only tested.
-- The places chosen for wrapping put every character on one line, in order, except for spaces after a line's end, and text that fits isn't wrapped. Splitting a document into characters, and making lines from those places, are only tested.
-- A shortened line shows the whole document, with a space for each line break, if that fits by the package's count. Otherwise it shows the document's start, in its looks and links, and then an ellipsis in the look and link of what came next, so something was left out. That the cut falls between characters, and that only closing markers follow the ellipsis, are only tested.
-- All four fail with a `RoleError` exactly when the theme lacks a role, whatever the width.
+- A shortened line shows the whole document, with a space for each line break, or else the document's start and then an ellipsis. The start keeps its looks and links, and the ellipsis has those of what came next. That the rest is then left out, with only closing markers after the ellipsis, is only tested.
+- All four fail with a `RoleError` exactly when the document uses a role that the theme lacks, whatever the width.
+
+The rules about width are proved only of the steps that choose the lines, by the package's own count of columns. That those steps are given your width, and that the count matches what's printed, are only tested. The count can be too low: it gives no column to a few visible signs, such as the Arabic end of verse, U+06DD.
+- No line is wider than you asked for.
+- A document that fits isn't shortened, and a line that fits isn't wrapped.
+- The places chosen for wrapping put every character on one line, in order, except for spaces after a line's end. Splitting a document into characters, and making lines from those places, are only tested.
 
 Only tested:
 - How a color becomes a point in Oklab, and how bold and dim change it. The proofs take those as given, and the tests compare them with a second version in tests/eye.tests.
-- That a substitute is the nearest color or emphasis, and that a distinct role stays as near to its own style as it can.
+- That a substitute is the nearest color or emphasis, and that a distinct role stays as near to its own style as it can. The nearest color needn't have the same hue: with 16 colors, a dark green such as #006400 becomes red.
 - That fallbacks come in the order above. Roles with different names don't collide if they keep their default markers, unless those could read the same, and nor do four roles on a terminal with bold and underline. Other themes may get a collision that a better search would avoid.
 - How a marker is written, and which markers a reader takes for blank or for the same, ignoring spacing and encoding.
 - How each escape is spelled, which characters of a URL are percent-encoded, which role a `RoleError` names, and that error messages are safe to print.
 - That no sequence holds a code that it could do without.
 - The rest of measuring, wrapping and tables, against slow models in tests/: the width that's measured or needed, when a width is refused, where lines end, that each keeps its text, markers, looks and links, and how columns are narrowed and padded.
-- The rest of shortening, against a slow model and examples: that it keeps as much as it can, which markers are around the ellipsis, when a width is refused, and that the width it asks for is the least.
+- The rest of shortening, against a slow model and examples: that it keeps as much as it can and cuts between characters, which markers are around the ellipsis, when a width is refused, and that the width it asks for is the least.
 - That rendering, measuring, wrapping, tables and shortening take time in proportion to their input and output.
