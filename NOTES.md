@@ -1,8 +1,7 @@
 # Notes
 
 ## Open questions about the spec
-- **What is the ellipsis under `ascii_only`?** Taken as `...`, in three columns. The ticket asks for U+2026 in one, but that terminal may take one of its bytes for a control character, and it's only ever sent ASCII. The alternative is a one-column sign such as `~`, which could pass for part of a file name.
-- **Are markers part of the look that the ellipsis takes?** Taken as yes, since without them rule 3 would break and a pipe wouldn't show what was cut off. So it's inside the markers of the first character that it replaces, as in `[warning: skipped '…']`, and they're closed and count toward the width.
+None.
 
 ## Rules that must always hold
 1. My terminal is never sent a color, an emphasis or a link that it didn't declare.
@@ -31,6 +30,18 @@
 - A marked role that holds only line breaks has content, but none that a wrapped line shows. So its lines are empty and its markers appear nowhere, like the empty line inside a warning.
 - A space with an accent on it isn't a space, since a reader sees one character. Wrapping doesn't end a line there, and never drops it.
 - An accent doesn't join the escape before it, since an escape is as wide as it's spelled. The accent is a character of no width, though a terminal may still join them.
+- Under `ascii_only`, the ellipsis is `...`, in three columns.
+- The ellipsis is inside the markers of the first character that it replaces, as in `[warning: skipped '…']`. They're closed, and count toward the width.
+- `…` takes one column, like any character of ambiguous width, and a terminal can't say otherwise.
+- Text that imitates a marker isn't escaped, so in a pipe a file name can pass for another role.
+- A backslash isn't escaped, so a tab prints like a backslash and a t.
+- Shortening holds memory for what it cuts off.
+- A character has no greatest width and is never broken, so one odd name can make a whole wrap or table too narrow.
+- A role that's alone in its group isn't kept from looking like ordinary text.
+- Strikethrough has no fallback but dim, so struck-out text can look like any other.
+- Spaces in two distinct roles look the same if only their text's color differs.
+- What stands for a file name's bytes that aren't UTF-8 is percent-encoded like any other character. So the author has to encode such a name before linking to it.
+- `Terminal.of` takes std's `terminal.palette` at its word, even where that gives a vt100 colors, and README.md doesn't warn of it.
 
 ### Styles, markers and links
 - Two colors are alike if they're under 0.07 apart in Oklab, and text needs 0.15 from its background. Text with less gets the nearest color that has enough, even if the terminal could show the one that was asked for.
@@ -40,11 +51,11 @@
 - Missing bold, italic or underline becomes underline, or else bold. Missing strikethrough becomes dim. None of those is used if the role's own style rules it out. A role whose weight is missing has the normal one, so dim text in a bold heading isn't bold.
 - A distinct role is also kept from looking like ordinary text when it isn't nested, unless its style is only dim, gray or empty. If that can't be done, it isn't a collision.
 - Roles whose marker is off choose their styles first.
-- A marker has to be visible on both sides, and spaces, empty glyphs, format characters and bare accents don't count. It's ordinary text, so user text can imitate one.
+- A marker has to be visible on both sides, and spaces, empty glyphs, format characters and bare accents don't count.
 - Two markers are alike if text around them could make them read the same: one's opening ends with the other's, and one's closing starts with the other's. So `*x*` is like `**x**`, but not like `*_x_*`.
 - A distinct role doesn't inherit a weight or a background that might fade it into a rival. That's judged over the whole range of the theme's backgrounds, so it can be stricter than it needs to be.
 - A nested role doesn't inherit a color, or dim, that would hide its text.
-- Marks that reorder text, and the line and paragraph separators, count as control characters. So do U+10FE80 to U+10FEFF, which stand for a file name's bytes that aren't UTF-8. A backslash isn't escaped.
+- Marks that reorder text, and the line and paragraph separators, count as control characters. So do U+10FE80 to U+10FEFF, which stand for a file name's bytes that aren't UTF-8.
 - A line break never has a background color, which would fill the next line on many terminals.
 - The innermost link wins. A link with no label shows its URL, one with no URL is just its label, and a URL isn't repeated after a label that equals it.
 - Spaces, angle brackets, control characters and anything outside ASCII are percent-encoded in a URL.
