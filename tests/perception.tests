@@ -27,7 +27,7 @@ fn paints_of(name: Str, theme: Theme, sheet: Sheet, terminal: Terminal) -> List<
 }
 
 // Roles named a, b, c and so on, which have no markers.
-fn theme_of(styles: [Style], distinct: [Text] = []) -> Theme {
+pub fn theme_of(styles: [Style], distinct: [Text] = []) -> Theme {
   var roles = List<Role>()
   for at, style in styles {
     roles.push(Role { name: "{Char(u8(0x61 + at))}", style, marker: :off })

@@ -1,0 +1,48 @@
+// Which color stands in for one that the terminal lacks, or that can't be read.
+import termstyle { Sheet, Style, Terminal }
+import ./perception { theme_of }
+
+// The codes that start each style's text, such as "1;31".
+fn codes(styles: [Style], terminal: Terminal, are_distinct: Bool = false) -> List<Text> {
+  var theme = theme_of(styles)
+  if are_distinct { theme.distinct = [theme.roles.map(role => role.name)] }
+
+  sheet = Sheet.new(theme, terminal)
+  theme.roles.map(role => {
+    output = sheet.render([:role(role.name, [:text("x")])])
+    "{output.cut('x').0.trim_prefix("\u{1b}[").trim_suffix("m")}"
+  })
+}
+
+fn text_in(rgb: u32) -> Style { Style { foreground: :rgb(rgb) } }
+
+const red = Style { foreground: termstyle.red }
+
+const mocha = Terminal {
+  ..Terminal.of(:ansi16),
+  foreground: 0xcdd6f4,
+  background: 0x1e1e2e,
+  named_colors: [
+    0x45475a, 0xf38ba8, 0xa6e3a1, 0xf9e2af, 0x89b4fa, 0xf5c2e7, 0x94e2d5, 0xbac2de,
+    0x585b70, 0xf38ba8, 0xa6e3a1, 0xf9e2af, 0x89b4fa, 0xf5c2e7, 0x94e2d5, 0xa6adc8,
+  ],
+}
+
+test "a palette's tinted grays stand in for grays, and not for red or green" {
+  expect codes([text_in(0xcc0000), text_in(0x008000)], mocha, are_distinct: true) == ["31", "32"]
+  expect codes([text_in(0xffffff), text_in(0x666666)], mocha) == ["37", "90"]
+}
+
+test "a tinted gray is replaced by a gray" {
+  hint = text_in(each(0x6b7280, 0x4b5563, 0x5c6370, 0x586e75, 0x928374))
+  expect codes([red, hint], Terminal { colors: :ansi8 }, each(true, false)) == ["31", "37"]
+}
+
+test "a tinted gray may look like ordinary text" {
+  expect codes([text_in(0x6b7280), red], Terminal.of(:no_color), are_distinct: true) == ["", "1"]
+}
+
+test "white on a white terminal becomes a gray" {
+  terminal = Terminal { ..Terminal.of(:true_color), foreground: 0x000000, background: 0xffffff }
+  expect codes([text_in(0xffffff)], terminal) == ["38;5;188"]
+}
