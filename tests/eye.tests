@@ -12,6 +12,13 @@ pub fn can_read(paint: Paint, terminal: Terminal) -> Bool {
   distance(ink(paint, terminal), paper(paint, terminal)) >= 0.15 - rounding
 }
 
+// Whether the text is 0.15 from its background beyond doubt, as it is and in any weight but dim.
+pub fn can_surely_read(paint: Paint, terminal: Terminal) -> Bool {
+  normal = Paint { ..paint, bold: false, dim: false }
+  [paint, normal, Paint { ..normal, bold: terminal.bold }]
+    .all(it => distance(ink(it, terminal), paper(it, terminal)) >= 0.15 + rounding)
+}
+
 // Whether the two differ in emphasis, or are 0.07 apart in their text or their background.
 pub fn can_tell_apart(a: Paint, b: Paint, terminal: Terminal) -> Bool {
   (a.bold, a.italic, a.underline, a.strikethrough)
@@ -29,6 +36,23 @@ pub fn color_distance(a: [Int], b: [Int], terminal: Terminal) -> F64 {
 pub fn chroma(color: [Int], terminal: Terminal) -> F64 {
   shade = ink(Paint { foreground: color }, terminal)
   distance(shade, [shade[0], 0.0, 0.0])
+}
+
+pub type Hue = gray | colorful
+
+// A color's hue, or more than one if it's within rounding of an edge.
+pub fn hues(color: [Int], terminal: Terminal) -> List<Hue> {
+  shade = ink(Paint { foreground: color }, terminal)
+  var found = List<Hue>()
+  for a in [shade[1] - 0.001, shade[1] + 0.001] {
+    for b in [shade[2] - 0.001, shade[2] + 0.001] { found.push_unique(hue_at(a, b)) }
+  }
+
+  found
+}
+
+fn hue_at(a: F64, b: F64) -> Hue {
+  if (a * a + b * b).sqrt() < 0.0405 { :gray } else { :colorful }
 }
 
 fn distance(a: [F64; 3], b: [F64; 3]) -> F64 {

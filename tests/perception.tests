@@ -5,7 +5,7 @@ import ./eye { can_read, can_tell_apart, chroma, color_distance, rounding, split
 import ./screen { Paint, display }
 
 // The paint of an x that's nested in these roles, outermost first.
-fn paint_of(names: [Text], sheet: Sheet, terminal: Terminal) -> Paint {
+pub fn paint_of(names: [Text], sheet: Sheet, terminal: Terminal) -> Paint {
   var spans: List<Span> = [:text("x")]
   for name in reverse names { spans = [:role(name, take spans)] }
 
@@ -62,7 +62,7 @@ fn expect_apart_or_reported(theme: Theme, terminal: Terminal) {
 }
 
 // Generated numbers are mostly small, and so mostly black. These are spread evenly.
-fn any_rgb(edit rng: Rng) -> u32 { u32(rng.below(0x1000000)) }
+pub fn any_rgb(edit rng: Rng) -> u32 { u32(rng.below(0x1000000)) }
 
 fn any_color(edit rng: Rng) -> Color? {
   match rng.below(6) {
@@ -74,7 +74,7 @@ fn any_color(edit rng: Rng) -> Color? {
   }
 }
 
-fn any_style(edit rng: Rng) -> Style {
+pub fn any_style(edit rng: Rng) -> Style {
   Style {
     foreground: any_color(edit rng),
     background: if rng.below(2) == 0 { any_color(edit rng) } else { none },
@@ -87,7 +87,7 @@ fn any_style(edit rng: Rng) -> Style {
   }
 }
 
-fn any_terminal(edit rng: Rng) -> Terminal {
+pub fn any_terminal(edit rng: Rng) -> Terminal {
   var terminal = Terminal {
     colors: ColorDepth.all[rng.below(5)],
     bold: rng.below(2) == 0,

@@ -1,0 +1,93 @@
+// Draws themes and terminals, and judges each color that's sent against all that could have been.
+import random { Rng }
+import termstyle { Color, Sheet, Style, Terminal }
+import ./eye { can_surely_read, hues, split }
+import ./perception { any_rgb, any_style, any_terminal, paint_of, theme_of }
+import ./screen { Paint }
+
+// These lie on both sides of the edge between grays and colors.
+fn any_grayish(edit rng: Rng) -> u32 {
+  u32(rng.below(0xe0)) * 0x010101 + (any_rgb(edit rng) & 0x1f1f1f)
+}
+
+fn any_color_terminal(edit rng: Rng) -> Terminal {
+  var terminal = any_terminal(edit rng)
+  if terminal.colors == :no_color { terminal.colors = :ansi16 }
+  if rng.below(2) == 0 {
+    for index in [0, 7, 8, 15] { terminal.named_colors[index] = any_grayish(edit rng) }
+  }
+
+  terminal
+}
+
+fn as_sent(color: Color?) -> List<Int> {
+  match color else :default {
+    :default => []
+    :palette(index) => [Int(index)]
+    :rgb(rgb) => split(rgb)
+  }
+}
+
+// The colors that may be substitutes.
+fn palette(terminal: Terminal) -> List<List<Int>> {
+  match terminal.colors {
+    :no_color => []
+    :ansi8 => List.filled_by(8, index => [index])
+    :ansi16 => List.filled_by(16, index => [index])
+    :ansi256 | :true_color => List.filled_by(240, index => [16 + index])
+  }
+}
+
+fn legible_in(paint: Paint, terminal: Terminal) -> List<List<Int>> {
+  palette(terminal).filter(foreground => can_surely_read(Paint { ..paint, foreground }, terminal))
+}
+
+fn expect_same_hue(wanted: [Int], given: [Int], choices: [List<Int>], terminal: Terminal) {
+  [hue] = hues(wanted, terminal) else return
+  offered = choices.map(choice => hues(choice, terminal))
+  if offered.has([hue]) { expect hues(given, terminal).has(hue) }
+}
+
+fn expect_faithful(style: Style, given: Paint, terminal: Terminal) {
+  (text, behind) = (as_sent(style.foreground), as_sent(style.background))
+  if given.foreground == text and given.background == behind { return }
+
+  if given.background != behind {
+    // A background is only dropped if no text can be read on it.
+    if given.background.is_empty() {
+      expect palette(terminal).any(it => legible_in(Paint { background: it }, terminal).is_empty())
+      return
+    }
+
+    expect_same_hue(behind, given.background, palette(terminal), terminal)
+  }
+
+  expect_same_hue(text, given.foreground, legible_in(given, terminal), terminal)
+}
+
+// The roles all want one style, so the first gets its nearest, and the others look for another.
+test "substitutes and fallbacks keep to the rules, whatever the style and the terminal" (
+  seed: u64,
+) {
+  var rng = random.new(seed)
+  for _ in 0..10 {
+    terminal = any_color_terminal(edit rng)
+    var style = any_style(edit rng)
+    if rng.below(4) == 0 { style.foreground = :rgb(any_grayish(edit rng)) }
+    if rng.below(8) == 0 { style.background = :rgb(any_grayish(edit rng)) }
+
+    theme = theme_of([style, style, style], ["a", "b", "c"])
+    sheet = Sheet.new_lossy(theme, terminal)
+    for role in theme.roles {
+      expect_faithful(style, paint_of([role.name], sheet, terminal), terminal)
+    }
+  }
+}
+
+test "without colors, a distinct role is left plain exactly if it's gray" (seed: u64) {
+  var rng = random.new(seed)
+  (rgb, terminal) = (any_grayish(edit rng), Terminal.of(:no_color))
+  theme = theme_of([Style { foreground: :rgb(rgb) }, Style { underline: true }], ["a", "b"])
+  is_plain = paint_of(["a"], Sheet.new(theme, terminal), terminal) == Paint {}
+  expect hues(split(rgb), terminal).any(hue => is_plain == (hue == :gray))
+}
