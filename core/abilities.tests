@@ -57,3 +57,10 @@ test "the named colors are xterm's, and bold brightens the first eight" {
     expect terminal.bold_shade(:palette(u8(index))) == Shade.of(terminal.named_colors[index | 8])
   }
 }
+
+test "none of the cube's tinted colors counts as a gray" {
+  for index in 16..256 {
+    rgb = Terminal {}.palette_rgb(u8(index))
+    expect Shade.of(rgb).is_gray() == (rgb % 0x010101 == 0)
+  }
+}

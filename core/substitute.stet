@@ -54,13 +54,23 @@ pub fn alternatives(wanted: Style, terminal: Terminal) -> List<Style> {
   claim every style in result { is_usable(style, terminal) }
 
   nearest = nearest_style(wanted, terminal)
-  recolored = close_colors(wanted, nearest.alone(), terminal)
-    .map(color => Style { ..nearest, foreground: color })
-  bases = [nearest] + recolored
+  bases = with_close_colors(nearest, wanted, terminal)
+
+  // A fallback that ends dim may be able to show a color that dim would have hidden.
+  undimmed_bases = if nearest.weight == :dim and not keeps_kind(nearest, wanted, terminal) {
+    with_close_colors(
+      nearest_style(Style { ..wanted, weight: :normal }, terminal),
+      wanted,
+      terminal,
+    )
+  } else {
+    bases
+  }
 
   var styles = List<Style>()
   for fallback in fallbacks {
-    for base in bases {
+    candidates = if fallback.weight is none { bases } else { undimmed_bases }
+    for base in candidates {
       style = Style {
         ..base,
         weight: fallback.weight else base.weight,
@@ -72,6 +82,16 @@ pub fn alternatives(wanted: Style, terminal: Terminal) -> List<Style> {
   }
 
   styles
+}
+
+fn keeps_kind(style: Style, wanted: Style, terminal: Terminal) -> Bool {
+  not terminal.shade(style.alone().foreground, :foreground)
+    .differs_in_kind(terminal.shade(wanted.alone().foreground, :foreground))
+}
+
+fn with_close_colors(nearest: Style, wanted: Style, terminal: Terminal) -> List<Style> {
+  colors = close_colors(wanted, nearest.alone(), terminal)
+  [nearest] + colors.map(color => Style { ..nearest, foreground: color })
 }
 
 // The text colors that are at most half as far again as the nearest, as red and yellow both are

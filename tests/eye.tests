@@ -15,8 +15,9 @@ pub fn can_read(paint: Paint, terminal: Terminal) -> Bool {
 // Whether the text is 0.15 from its background beyond doubt, as it is and in any weight but dim.
 pub fn can_surely_read(paint: Paint, terminal: Terminal) -> Bool {
   normal = Paint { ..paint, bold: false, dim: false }
-  [paint, normal, Paint { ..normal, bold: terminal.bold }]
-    .all(it => distance(ink(it, terminal), paper(it, terminal)) >= 0.15 + rounding)
+  [paint, normal, Paint { ..normal, bold: terminal.bold }].all(
+    it => distance(ink(it, terminal), paper(it, terminal)) >= 0.15 + rounding
+  )
 }
 
 // Whether the two differ in emphasis, or are 0.07 apart in their text or their background.

@@ -1,7 +1,7 @@
 // Judges the colors that reach the screen by the measures in NOTES.md.
 import random { Rng }
 import termstyle { Color, ColorDepth, Role, RolePair, Sheet, Span, Style, Terminal, Theme, Weight }
-import ./eye { can_read, can_tell_apart, chroma, color_distance, rounding, split }
+import ./eye { can_read, can_tell_apart, chroma, color_distance, hues, rounding, split }
 import ./screen { Paint, display }
 
 // The paint of an x that's nested in these roles, outermost first.
@@ -238,10 +238,9 @@ test "a color is kept if it's 0.15 from the background, and not otherwise" (seed
   expect if is_kept { contrast >= 0.15 - rounding } else { contrast < 0.15 + rounding }
 }
 
-// Whether one is, or is too close to call being, a clear color while the other is a gray.
+// Whether one is, or is too close to call being, a color while the other is a gray.
 fn may_differ_in_kind(a: [Int], b: [Int], terminal: Terminal) -> Bool {
-  (x, y) = (chroma(a, terminal), chroma(b, terminal))
-  max(x, y) >= 0.07 - rounding and min(x, y) <= 0.02 + rounding
+  hues(a, terminal).any(x => hues(b, terminal).any(y => (x == :gray) != (y == :gray)))
 }
 
 test "a substitute is as near as any legible color of the same kind" (seed: u64) {

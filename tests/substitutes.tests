@@ -44,5 +44,5 @@ test "a tinted gray may look like ordinary text" {
 
 test "white on a white terminal becomes a gray" {
   terminal = Terminal { ..Terminal.of(:true_color), foreground: 0x000000, background: 0xffffff }
-  expect codes([text_in(0xffffff)], terminal) == ["38;5;188"]
+  expect codes([text_in(0xffffff)], terminal) == ["38;5;252"]
 }
