@@ -46,3 +46,29 @@ test "white on a white terminal becomes a gray" {
   terminal = Terminal { ..Terminal.of(:true_color), foreground: 0x000000, background: 0xffffff }
   expect codes([text_in(0xffffff)], terminal) == ["38;5;252"]
 }
+
+const with_8_colors = Terminal { ..Terminal.of(:ansi16), colors: :ansi8 }
+
+test "a dark green success is green, and leaves red to the error" {
+  success = each(text_in(0x006400), text_in(0x166534), text_in(0x14532d), Style {
+    foreground: :palette(22),
+  })
+
+  terminal = each(Terminal.of(:ansi16), with_8_colors)
+  expect codes([success, red], terminal, are_distinct: true) == ["32", "31"]
+}
+
+test "a pale green isn't a warning's yellow" {
+  expect codes([text_in(each(0xa6e3a1, 0x98c379, 0xa3be8c))], Terminal.of(:ansi16)) is ["32" | "92"]
+}
+
+test "a diff's backgrounds stay green and red" {
+  lines = [Style { background: :rgb(0x002800) }, Style { background: :rgb(0x3f0001) }]
+  expect codes(lines, Terminal.of(:ansi256)) == ["48;5;22", "48;5;52"]
+}
+
+test "a distinct role keeps its hue when its color is taken" {
+  (dark, named) = (text_in(0x006400), Style { foreground: termstyle.green })
+  styles = each([named, dark], [dark, named])
+  expect codes(styles, with_8_colors, are_distinct: true) == ["32", "1;32"]
+}
