@@ -39,7 +39,7 @@ pub fn chroma(color: [Int], terminal: Terminal) -> F64 {
   distance(shade, [shade[0], 0.0, 0.0])
 }
 
-pub type Hue = gray | colorful
+pub type Hue = gray | red | yellow | green | cyan | blue | magenta
 
 // A color's hue, or more than one if it's within rounding of an edge.
 pub fn hues(color: [Int], terminal: Terminal) -> List<Hue> {
@@ -53,7 +53,11 @@ pub fn hues(color: [Int], terminal: Terminal) -> List<Hue> {
 }
 
 fn hue_at(a: F64, b: F64) -> Hue {
-  if (a * a + b * b).sqrt() < 0.0405 { :gray } else { :colorful }
+  if (a * a + b * b).sqrt() < 0.0405 { return :gray }
+
+  degrees = 180.0 + (-b).atan2(-a).to_degrees()
+  starts = [(50.0, Hue.yellow), (115.0, Hue.green), (170.0, Hue.cyan), (230.0, Hue.blue), (295.0, Hue.magenta),]
+  starts.last_where(start => start.0 <= degrees)?.1 else :red
 }
 
 fn distance(a: [F64; 3], b: [F64; 3]) -> F64 {
