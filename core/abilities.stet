@@ -1,6 +1,6 @@
 // What a terminal can show, and which of its colors comes nearest to one that it can't.
 import colors { ColorSupport }
-import ./shade { Rgb, Shade }
+import ./shade { Hue, Rgb, Shade }
 
 // `:default` is the terminal's own color for text or for the background. The first 16 colors of the
 // palette are the named ones, such as red, and the rest are xterm's color cube and its grays.
@@ -82,6 +82,8 @@ internal fn Terminal.shade(self, color: Color, layer: Layer) -> Shade {
     :rgb(rgb) => rgb
   })
 }
+
+internal fn Terminal.hue(self, color: Color, layer: Layer) -> Hue { @shade(color, layer).hue() }
 
 // A terminal without bold is never sent it, so nothing is brightened there.
 internal fn Terminal.bold_shade(self, color: Color) -> Shade {

@@ -68,6 +68,25 @@ pub fn Shade.differs_in_kind(self, other: Shade) -> Bool { @is_gray() != other.i
 
 pub fn Shade.is_gray(self) -> Bool { square(@a) + square(@b) <= max_gray_squared_chroma }
 
+// What a reader would call a color, given only the names that a terminal has.
+pub type Hue = gray | red | yellow | green | cyan | blue | magenta
+
+// The edges are uneven, so that most terminals' named colors fall under their own names.
+pub fn Shade.hue(self) -> Hue {
+  claim (result == :gray) == @is_gray()
+
+  if @is_gray() { return :gray }
+
+  angle = F64(@b).atan2(F64(@a)).to_degrees()
+  degrees = if angle < 0.0 { angle + 360.0 } else { angle }
+  if degrees < 50.0 { return :red }
+  if degrees < 115.0 { return :yellow }
+  if degrees < 170.0 { return :green }
+  if degrees < 230.0 { return :cyan }
+  if degrees < 295.0 { return :blue }
+  :magenta
+}
+
 // All the shades whose coordinates lie between those of two corners.
 pub data ShadeRange { least: Shade, most: Shade }
 

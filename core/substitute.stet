@@ -1,5 +1,5 @@
 // Finds the nearest style that a terminal supports.
-import ./abilities { Color, Terminal }
+import ./abilities { Color, Layer, Terminal }
 import ./style { Look, Style, Weight }
 
 // Whether the terminal can show the style, and a reader can read it.
@@ -56,8 +56,8 @@ pub fn alternatives(wanted: Style, terminal: Terminal) -> List<Style> {
   nearest = nearest_style(wanted, terminal)
   bases = with_close_colors(nearest, wanted, terminal)
 
-  // A fallback that ends dim may be able to show a color that dim would have hidden.
-  undimmed_bases = if nearest.weight == :dim and not keeps_kind(nearest, wanted, terminal) {
+  // A fallback that ends dim may be able to show a hue that dim would have hidden.
+  undimmed_bases = if nearest.weight == :dim and not keeps_hue(nearest, wanted, terminal) {
     with_close_colors(
       nearest_style(Style { ..wanted, weight: :normal }, terminal),
       wanted,
@@ -84,9 +84,9 @@ pub fn alternatives(wanted: Style, terminal: Terminal) -> List<Style> {
   styles
 }
 
-fn keeps_kind(style: Style, wanted: Style, terminal: Terminal) -> Bool {
-  not terminal.shade(style.alone().foreground, :foreground)
-    .differs_in_kind(terminal.shade(wanted.alone().foreground, :foreground))
+fn keeps_hue(style: Style, wanted: Style, terminal: Terminal) -> Bool {
+  terminal.hue(style.alone().foreground, :foreground)
+    == terminal.hue(wanted.alone().foreground, :foreground)
 }
 
 fn with_close_colors(nearest: Style, wanted: Style, terminal: Terminal) -> List<Style> {
@@ -98,7 +98,7 @@ fn with_close_colors(nearest: Style, wanted: Style, terminal: Terminal) -> List<
 // from orange. One that's further off would change the role's meaning.
 fn close_colors(wanted: Style, look: Look, terminal: Terminal) -> List<Color> {
   color = wanted.foreground else return []
-  candidates = legible_colors(Look { ..look, foreground: color }, terminal)
+  candidates = text_colors(Look { ..look, foreground: color }, terminal)
   nearest = candidates.first() else return []
   target = terminal.shade(color, :foreground)
   least = terminal.shade(nearest, :foreground).squared_distance(target)
@@ -122,8 +122,10 @@ fn with_nearest_colors(style: Style, terminal: Terminal) -> Style? {
   claim if is_usable(style, terminal) { result == style }
 
   wanted = style.alone()
-  background = terminal.nearest_colors(wanted.background, :background).first() else :default
-  foreground = try legible_colors(Look { ..wanted, background }, terminal).first()
+  backgrounds = terminal.nearest_colors(wanted.background, :background)
+  background =
+    keeping_hue(backgrounds, wanted.background, :background, terminal).first() else :default
+  foreground = try text_colors(Look { ..wanted, background }, terminal).first()
   Style {
     ..style,
     foreground: unless_inherited(foreground, style.foreground),
@@ -132,6 +134,18 @@ fn with_nearest_colors(style: Style, terminal: Terminal) -> Style? {
 }
 
 // The text colors that could stand in for the look's, best first.
+fn text_colors(look: Look, terminal: Terminal) -> List<Color> {
+  keeping_hue(legible_colors(look, terminal), look.foreground, :foreground, terminal)
+}
+
+// Those that have the wanted color's hue, or all of them if none has. Another hue may be nearer,
+// as red is to dark green, but it would mean something else.
+fn keeping_hue(colors: [Color], wanted: Color, layer: Layer, terminal: Terminal) -> List<Color> {
+  hue = terminal.hue(wanted, layer)
+  same = colors.filter(color => terminal.hue(color, layer) == hue)
+  if same.is_empty() { copy colors } else { same }
+}
+
 fn legible_colors(look: Look, terminal: Terminal) -> List<Color> {
   claim every foreground in result {
     terminal.has_color(foreground) and Look { ..look, foreground }.is_legible(terminal)

@@ -68,14 +68,19 @@ test "colors that are too close to tell apart collide, even where both can be sh
   expect samples(reds, Terminal.of(:true_color)) == "^[38;2;255;0;0ma ^[1;38;2;254;0;0mb"
 }
 
-test "a color that's nearly as close is tried before emphasis" {
-  orange = Style { foreground: :rgb(0xff8c00) }
+test "a color of the same hue that's nearly as close is tried before emphasis" {
+  scarlet = Style { foreground: :rgb(0xe40000) }
+  expect samples([scarlet], Terminal.of(:ansi16)) == "^[31ma"
+  expect samples([red, scarlet], Terminal.of(:ansi16)) == "^[31ma ^[91mb"
+
+  crimson = Style { foreground: :rgb(0xd80000) }
+  expect samples([red, crimson], Terminal.of(:ansi16)) == "^[31ma ^[1;31mb"
+}
+
+test "a color of another hue isn't, however close" {
+  orange = Style { foreground: :rgb(each(0xff8c00, 0xff9900)) }
   expect samples([orange], Terminal.of(:ansi16)) == "^[33ma"
   expect samples([Style { foreground: termstyle.yellow }, orange], Terminal.of(:ansi16))
-    == "^[33ma ^[91mb"
-
-  amber = Style { foreground: :rgb(0xff9900) }
-  expect samples([Style { foreground: termstyle.yellow }, amber], Terminal.of(:ansi16))
     == "^[33ma ^[1;33mb"
 }
 

@@ -56,7 +56,13 @@ fn hue_at(a: F64, b: F64) -> Hue {
   if (a * a + b * b).sqrt() < 0.0405 { return :gray }
 
   degrees = 180.0 + (-b).atan2(-a).to_degrees()
-  starts = [(50.0, Hue.yellow), (115.0, Hue.green), (170.0, Hue.cyan), (230.0, Hue.blue), (295.0, Hue.magenta),]
+  starts = [
+    (50.0, Hue.yellow),
+    (115.0, Hue.green),
+    (170.0, Hue.cyan),
+    (230.0, Hue.blue),
+    (295.0, Hue.magenta),
+  ]
   starts.last_where(start => start.0 <= degrees)?.1 else :red
 }
 

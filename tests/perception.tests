@@ -238,12 +238,7 @@ test "a color is kept if it's 0.15 from the background, and not otherwise" (seed
   expect if is_kept { contrast >= 0.15 - rounding } else { contrast < 0.15 + rounding }
 }
 
-// Whether one is, or is too close to call being, a color while the other is a gray.
-fn may_differ_in_kind(a: [Int], b: [Int], terminal: Terminal) -> Bool {
-  hues(a, terminal).any(x => hues(b, terminal).any(y => (x == :gray) != (y == :gray)))
-}
-
-test "a substitute is as near as any legible color of the same kind" (seed: u64) {
+test "a substitute is as near as any legible color of the same hue" (seed: u64) {
   var rng = random.new(seed)
   (depth, first, end) = [
     (ColorDepth.ansi8, 0, 8),
@@ -258,10 +253,11 @@ test "a substitute is as near as any legible color of the same kind" (seed: u64)
   expect given is [index] and first <= index < end
   expect chroma(wanted, terminal) < 0.07 + rounding or chroma(given, terminal) > 0.02
 
+  [hue] = hues(wanted, terminal) else return
   least = color_distance(given, wanted, terminal)
   for other in first..end {
     is_legible = color_distance([other], [0, 0, 0], terminal) >= 0.15 + rounding
-    if is_legible and not may_differ_in_kind([other], wanted, terminal) {
+    if is_legible and hues([other], terminal) == [hue] {
       expect color_distance([other], wanted, terminal) >= least - rounding
     }
   }
