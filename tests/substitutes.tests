@@ -72,3 +72,31 @@ test "a distinct role keeps its hue when its color is taken" {
   styles = each([named, dark], [dark, named])
   expect codes(styles, with_8_colors, are_distinct: true) == ["32", "1;32"]
 }
+
+test "text on a replaced background is clearly lighter or darker than it" {
+  yellow_on_green = Style { foreground: :rgb(0xffff00), background: :rgb(0x008000) }
+  expect codes([yellow_on_green], with_8_colors) == ["30;42"]
+
+  lines = [Style { background: :rgb(0x002800) }, Style { background: :rgb(0x3f0001) }]
+  expect codes(lines, Terminal.of(:ansi16)) == ["30;42", "41"]
+}
+
+test "so is replaced text on a background that's kept" {
+  expect codes([Style { background: termstyle.white }], Terminal.of(:true_color)) == ["38;5;245;47"]
+}
+
+test "colors that the terminal has are kept, however near in lightness" {
+  expect codes([Style { foreground: termstyle.yellow, background: termstyle.green }], with_8_colors)
+    == ["33;42"]
+  expect codes(
+    [Style { foreground: :rgb(0xffff00), background: :rgb(0x008000) }],
+    Terminal.of(:true_color),
+  ) == ["38;2;255;255;0;48;2;0;128;0"]
+}
+
+test "text keeps its hue if no gray is far enough from its background either" {
+  var terminal = Terminal { colors: :ansi8 }
+  terminal.named_colors[0] = 0x777777
+  expect codes([Style { foreground: :rgb(0xffff00), background: :rgb(0x008000) }], terminal)
+    == ["33;42"]
+}
