@@ -33,6 +33,12 @@ pub fn color_distance(a: [Int], b: [Int], terminal: Terminal) -> F64 {
   distance(ink(Paint { foreground: a }, terminal), ink(Paint { foreground: b }, terminal))
 }
 
+// How much lighter or darker the text is than its background, in normal weight.
+pub fn lightness_gap(paint: Paint, terminal: Terminal) -> F64 {
+  normal = Paint { ..paint, bold: false, dim: false }
+  (ink(normal, terminal)[0] - paper(normal, terminal)[0]).abs()
+}
+
 // How far a color is from gray.
 pub fn chroma(color: [Int], terminal: Terminal) -> F64 {
   shade = ink(Paint { foreground: color }, terminal)

@@ -1,9 +1,11 @@
 // Draws themes and terminals, and judges each color that's sent against all that could have been.
 import random { Rng }
 import termstyle { Color, Sheet, Style, Terminal }
-import ./eye { can_surely_read, hues, split }
+import ./eye { Hue, can_surely_read, color_distance, hues, lightness_gap, rounding, split }
 import ./perception { any_rgb, any_style, any_terminal, paint_of, theme_of }
 import ./screen { Paint }
+
+const third = 1.0 / 3.0
 
 // These lie on both sides of the edge between grays and colors.
 fn any_grayish(edit rng: Rng) -> u32 {
@@ -42,10 +44,13 @@ fn legible_in(paint: Paint, terminal: Terminal) -> List<List<Int>> {
   palette(terminal).filter(foreground => can_surely_read(Paint { ..paint, foreground }, terminal))
 }
 
+fn of_hue(colors: [List<Int>], hue: Hue, terminal: Terminal) -> List<List<Int>> {
+  colors.filter(color => hues(color, terminal) == [hue])
+}
+
 fn expect_same_hue(wanted: [Int], given: [Int], choices: [List<Int>], terminal: Terminal) {
   [hue] = hues(wanted, terminal) else return
-  offered = choices.map(choice => hues(choice, terminal))
-  if offered.has([hue]) { expect hues(given, terminal).has(hue) }
+  if not of_hue(choices, hue, terminal).is_empty() { expect hues(given, terminal).has(hue) }
 }
 
 fn expect_faithful(style: Style, given: Paint, terminal: Terminal) {
@@ -62,7 +67,33 @@ fn expect_faithful(style: Style, given: Paint, terminal: Terminal) {
     expect_same_hue(behind, given.background, palette(terminal), terminal)
   }
 
-  expect_same_hue(text, given.foreground, legible_in(given, terminal), terminal)
+  if behind.is_empty() {
+    expect_same_hue(text, given.foreground, legible_in(given, terminal), terminal)
+  } else {
+    expect_clear_of_background(text, given, terminal)
+  }
+}
+
+fn expect_clear_of_background(text: [Int], given: Paint, terminal: Terminal) {
+  [hue] = hues(text, terminal) else return
+  legible = legible_in(given, terminal)
+  far = legible.filter(
+    foreground => lightness_gap(Paint { ..given, foreground }, terminal) >= third + rounding
+  )
+  (far_of_hue, far_grays) = (of_hue(far, hue, terminal), of_hue(far, :gray, terminal))
+
+  is_far = lightness_gap(given, terminal) >= third - rounding
+  expect is_far or (far_of_hue.is_empty() and far_grays.is_empty())
+
+  // A hue that could be read is only given up for the nearest gray that's far enough.
+  given_hues = hues(given.foreground, terminal)
+  if given_hues.has(hue) or (of_hue(legible, hue, terminal).is_empty() and far_grays.is_empty()) {
+    return
+  }
+
+  expect far_of_hue.is_empty() and is_far and given_hues.has(:gray)
+  least = color_distance(given.foreground, text, terminal)
+  expect far_grays.all(gray => color_distance(gray, text, terminal) >= least - rounding)
 }
 
 // The roles all want one style, so the first gets its nearest, and the others look for another.
