@@ -53,6 +53,11 @@ pub fn Shade.is_legible_on(self, background: Shade) -> Bool {
   @squared_distance(background) >= square(min_contrast)
 }
 
+// Whether it's lighter or darker than the background by a third of the way from black to white.
+pub fn Shade.is_clear_of(self, background: Shade) -> Bool {
+  3 * (@lightness - background.lightness).abs() >= 1000
+}
+
 // How the color is drawn when it's dim. Terminals keep from a half to two thirds of it.
 pub fn Shade.faded(self, background: Shade) -> Shade {
   Shade {

@@ -58,13 +58,10 @@ pub fn alternatives(wanted: Style, terminal: Terminal) -> List<Style> {
 
   // A fallback that ends dim may be able to show a hue that dim would have hidden.
   undimmed_bases = if nearest.weight == :dim and not keeps_hue(nearest, wanted, terminal) {
-    with_close_colors(
-      nearest_style(Style { ..wanted, weight: :normal }, terminal),
-      wanted,
-      terminal,
-    )
+    refitted = nearest_style(Style { ..wanted, weight: :normal }, terminal)
+    with_close_colors(refitted, wanted, terminal)
   } else {
-    bases
+    copy bases
   }
 
   var styles = List<Style>()
@@ -94,22 +91,22 @@ fn with_close_colors(nearest: Style, wanted: Style, terminal: Terminal) -> List<
   [nearest] + colors.map(color => Style { ..nearest, foreground: color })
 }
 
-// The text colors that are at most half as far again as the nearest, as red and yellow both are
-// from orange. One that's further off would change the role's meaning.
+// The other text colors that are at most half as far again as the look's, which is the nearest. One
+// that's further off would change the role's meaning.
 fn close_colors(wanted: Style, look: Look, terminal: Terminal) -> List<Color> {
   color = wanted.foreground else return []
-  candidates = text_colors(Look { ..look, foreground: color }, terminal)
-  nearest = candidates.first() else return []
   target = terminal.shade(color, :foreground)
-  least = terminal.shade(nearest, :foreground).squared_distance(target)
-  candidates[1..].filter(candidate => {
+  least = terminal.shade(look.foreground, :foreground).squared_distance(target)
+  text_colors(Look { ..look, foreground: color }, terminal).filter(candidate => {
     shade = terminal.shade(candidate, :foreground)
-    not shade.differs_in_kind(target) and 4 * shade.squared_distance(target) <= 9 * least
+    candidate != look.foreground
+      and not shade.differs_in_kind(target)
+      and 4 * shade.squared_distance(target) <= 9 * least
   })
 }
 
-// The background gets its nearest color, and the text the nearest that can be read on that. Returns
-// none if there's no such pair.
+// Unless both colors can be kept, the background gets its best substitute, and the text the best
+// that can be read on that. Returns none if there's no such pair.
 fn with_nearest_colors(style: Style, terminal: Terminal) -> Style? {
   claim if result is some(colored) {
     colored.alone().is_legible(terminal)
@@ -122,6 +119,12 @@ fn with_nearest_colors(style: Style, terminal: Terminal) -> Style? {
   claim if is_usable(style, terminal) { result == style }
 
   wanted = style.alone()
+  if terminal.has_color(wanted.foreground)
+      and terminal.has_color(wanted.background)
+      and wanted.is_legible(terminal) {
+    return style
+  }
+
   backgrounds = terminal.nearest_colors(wanted.background, :background)
   background =
     keeping_hue(backgrounds, wanted.background, :background, terminal).first() else :default
@@ -133,9 +136,21 @@ fn with_nearest_colors(style: Style, terminal: Terminal) -> Style? {
   }
 }
 
-// The text colors that could stand in for the look's, best first.
+// The colors that the look's text could have once a color has to be replaced, best first. On a
+// background of its own, being clearly lighter or darker is worth turning gray for.
 fn text_colors(look: Look, terminal: Terminal) -> List<Color> {
-  keeping_hue(legible_colors(look, terminal), look.foreground, :foreground, terminal)
+  var colors = legible_colors(look, terminal)
+  if look.background != :default {
+    (hue, paper) = (terminal.hue(look.foreground, :foreground), look.paper(terminal))
+    clear = colors.filter(color => {
+      shade = terminal.shade(color, :foreground)
+      shade.is_clear_of(paper) and (shade.is_gray() or shade.hue() == hue)
+    })
+
+    if not clear.is_empty() { colors = clear }
+  }
+
+  keeping_hue(colors, look.foreground, :foreground, terminal)
 }
 
 // Those that have the wanted color's hue, or all of them if none has. Another hue may be nearer,
@@ -149,10 +164,6 @@ fn keeping_hue(colors: [Color], wanted: Color, layer: Layer, terminal: Terminal)
 fn legible_colors(look: Look, terminal: Terminal) -> List<Color> {
   claim every foreground in result {
     terminal.has_color(foreground) and Look { ..look, foreground }.is_legible(terminal)
-  }
-
-  claim if terminal.has_color(look.foreground) and look.is_legible(terminal) {
-    result.first() == look.foreground
   }
 
   terminal.nearest_colors(look.foreground, :foreground)
