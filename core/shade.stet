@@ -14,6 +14,8 @@ type Coordinate = Int where -1000 <= it <= 1000
 const min_difference = 70
 const min_contrast = 150
 
+const min_colorful_chroma = 70
+
 // A chroma of 40.5. That takes in most themes' tinted grays, and none of the colors in xterm's
 // cube.
 const max_gray_squared_chroma = 1640
@@ -67,10 +69,13 @@ pub fn Shade.faded(self, background: Shade) -> Shade {
   }
 }
 
-// Whether one is a color and the other is a gray. By distance alone, a muted green is nearer to
-// gray than to the vivid green of a small palette, but gray doesn't mean what green does.
-pub fn Shade.differs_in_kind(self, other: Shade) -> Bool { @is_gray() != other.is_gray() }
+// Whether one is clearly a color and the other is a gray. By distance alone, a muted green is
+// nearer to gray than to the vivid green of a small palette, but gray doesn't mean what green does.
+pub fn Shade.differs_in_kind(self, other: Shade) -> Bool {
+  (@is_colorful() and other.is_gray()) or (@is_gray() and other.is_colorful())
+}
 
+fn Shade.is_colorful(self) -> Bool { square(@a) + square(@b) >= square(min_colorful_chroma) }
 pub fn Shade.is_gray(self) -> Bool { square(@a) + square(@b) <= max_gray_squared_chroma }
 
 // What a reader would call a color, given only the names that a terminal has.

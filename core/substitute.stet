@@ -100,7 +100,7 @@ fn close_colors(wanted: Style, look: Look, terminal: Terminal) -> List<Color> {
   text_colors(Look { ..look, foreground: color }, terminal).filter(candidate => {
     shade = terminal.shade(candidate, :foreground)
     candidate != look.foreground
-      and not shade.differs_in_kind(target)
+      and shade.is_gray() == target.is_gray()
       and 4 * shade.squared_distance(target) <= 9 * least
   })
 }

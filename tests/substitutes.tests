@@ -100,3 +100,19 @@ test "text keeps its hue if no gray is far enough from its background either" {
   expect codes([Style { foreground: :rgb(0xffff00), background: :rgb(0x008000) }], terminal)
     == ["33;42"]
 }
+
+test "where no gray can be read, a gray takes a muted color before a clear one" {
+  // Solarized's black is too blue to count as a gray, and its white can't be read on its light
+  // background.
+  solarized_light = Terminal {
+    colors: :ansi8,
+    foreground: 0x657b83,
+    background: 0xfdf6e3,
+    named_colors: [
+      0x073642, 0xdc322f, 0x859900, 0xb58900, 0x268bd2, 0xd33682, 0x2aa198, 0xeee8d5,
+      0x002b36, 0xcb4b16, 0x586e75, 0x657b83, 0x839496, 0x6c71c4, 0x93a1a1, 0xfdf6e3,
+    ],
+  }
+
+  expect codes([text_in(each(0x727272, 0x6b7280))], solarized_light) == ["30"]
+}
