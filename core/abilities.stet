@@ -110,22 +110,40 @@ fn Terminal.palette_rgb(self, index: u8) -> Rgb {
   cube_levels[cell / 36] * 0x10000 + cube_levels[cell / 6 % 6] * 0x100 + cube_levels[cell % 6]
 }
 
+// Whether the color is one that may stand in for others.
+internal spec fn Terminal.offers(self, color: Color) -> Bool {
+  color is :palette(index) and @has_color(color) and (index >= 16 or @colors is :ansi8 | :ansi16)
+}
+
 // The colors that could stand in for `wanted`, best first. That's `wanted` itself if the terminal
 // has it, and the list is empty only if the terminal has no colors.
 internal fn Terminal.nearest_colors(self, wanted: Color, layer: Layer) -> List<Color> {
   claim every color in result { @has_color(color) }
   claim if @has_color(wanted) { result.first() == wanted }
+  claim every color: Color {
+    if @offers(color) { result.has(color) }
+  }
 
   // Users often redefine the named colors, so those are only substitutes where there are no others.
   first = if @colors.palette_size > 16 { 16 } else { 0 }
   var palette = List<Color>()
-  for index in first..@colors.palette_size { palette.push(:palette(u8(index))) }
+  for index in first..@colors.palette_size {
+    invariant every color: Color {
+      if color is :palette(done) and first <= done < index { palette.has(color) }
+    }
+
+    palette.push(:palette(u8(index)))
+  }
 
   target = @shade(wanted, layer)
   palette.sort_by(color => {
     shade = @shade(color, layer)
     (shade.differs_in_kind(target), shade.squared_distance(target))
   })
+
+  prove every color: Color {
+    if @offers(color) { palette.has(color) }
+  }
 
   if @has_color(wanted) { palette.insert(0, wanted) }
   palette

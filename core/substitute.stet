@@ -7,9 +7,51 @@ pub fn is_usable(style: Style, terminal: Terminal) -> Bool {
   style.alone().is_supported(terminal) and style.alone().is_legible(terminal)
 }
 
+// Whether no other substitute would have done better at keeping a hue, or at making the text
+// clearly lighter or darker than its background.
+spec fn is_faithful(given: Look, wanted: Look, terminal: Terminal) -> Bool {
+  is_faithful_text(given, wanted.foreground, terminal) and every other: Color {
+    if terminal.offers(other)
+        and terminal.hue(other, :background) == terminal.hue(wanted.background, :background) {
+      terminal.hue(given.background, :background) == terminal.hue(wanted.background, :background)
+    }
+  }
+}
+
+spec fn is_faithful_text(given: Look, wanted: Color, terminal: Terminal) -> Bool {
+  every foreground: Color {
+    other = Look { ..given, foreground }
+    if terminal.offers(foreground) and other.is_legible(terminal) {
+      merit(given, wanted, terminal) >= merit(other, wanted, terminal)
+    }
+  }
+}
+
+// How well the look's text stands in for the wanted color. More is better.
+spec fn merit(look: Look, wanted: Color, terminal: Terminal) -> Int {
+  shade = terminal.shade(look.foreground, :foreground)
+  has_hue = shade.hue() == terminal.hue(wanted, :foreground)
+  is_clear =
+    look.background != :default and (shade.lightness - look.paper(terminal).lightness).abs() > 333
+  if is_clear and has_hue {
+    3
+  } else if is_clear and shade.is_gray() {
+    2
+  } else if has_hue {
+    1
+  } else {
+    0
+  }
+}
+
 pub fn nearest_style(wanted: Style, terminal: Terminal) -> Style {
   claim is_usable(result, terminal)
   claim if is_usable(wanted, terminal) { result == wanted }
+
+  // Its colors are kept, dropped or replaced faithfully.
+  claim (result.foreground, result.background) == (wanted.foreground, wanted.background)
+    or (result.foreground is none and result.background is none)
+    or is_faithful(result.alone(), wanted.alone(), terminal)
 
   // Wherever it's nested, it has no weight but the one that was asked for, and nothing that was
   // turned off.
@@ -117,6 +159,9 @@ fn with_nearest_colors(style: Style, terminal: Terminal) -> Style? {
   }
 
   claim if is_usable(style, terminal) { result == style }
+  claim if result is some(colored) {
+    colored == style or is_faithful(colored.alone(), style.alone(), terminal)
+  }
 
   wanted = style.alone()
   if terminal.has_color(wanted.foreground)
@@ -139,23 +184,51 @@ fn with_nearest_colors(style: Style, terminal: Terminal) -> Style? {
 // The colors that the look's text could have once a color has to be replaced, best first. On a
 // background of its own, being clearly lighter or darker is worth turning gray for.
 fn text_colors(look: Look, terminal: Terminal) -> List<Color> {
-  var colors = legible_colors(look, terminal)
-  if look.background != :default {
-    (hue, paper) = (terminal.hue(look.foreground, :foreground), look.paper(terminal))
-    clear = colors.filter(color => {
-      shade = terminal.shade(color, :foreground)
-      shade.is_clear_of(paper) and (shade.is_gray() or shade.hue() == hue)
-    })
-
-    if not clear.is_empty() { colors = clear }
+  claim every foreground in result {
+    terminal.has_color(foreground) and Look { ..look, foreground }.is_legible(terminal)
   }
 
-  keeping_hue(colors, look.foreground, :foreground, terminal)
+  claim every foreground in result {
+    is_faithful_text(Look { ..look, foreground }, look.foreground, terminal)
+  }
+
+  legible = legible_colors(look, terminal)
+  clear = clear_of_background(legible, look, terminal)
+  keeping_hue(
+    if clear.is_empty() { legible } else { clear },
+    look.foreground,
+    :foreground,
+    terminal,
+  )
+}
+
+// Those that are gray or have the text's hue, and are clearly lighter or darker than a background
+// of the look's own.
+fn clear_of_background(colors: [Color], look: Look, terminal: Terminal) -> List<Color> {
+  claim every foreground: Color {
+    result.has(foreground)
+      == (colors.has(foreground)
+        and merit(Look { ..look, foreground }, look.foreground, terminal) >= 2)
+  }
+
+  if look.background == :default { return [] }
+
+  (hue, paper) = (terminal.hue(look.foreground, :foreground), look.paper(terminal))
+  colors.filter(color => {
+    shade = terminal.shade(color, :foreground)
+    shade.is_clear_of(paper) and (shade.is_gray() or shade.hue() == hue)
+  })
 }
 
 // Those that have the wanted color's hue, or all of them if none has. Another hue may be nearer,
 // as red is to dark green, but it would mean something else.
 fn keeping_hue(colors: [Color], wanted: Color, layer: Layer, terminal: Terminal) -> List<Color> {
+  claim every color in result { colors.has(color) }
+  claim result.is_empty() == colors.is_empty()
+  claim if any color in colors { terminal.hue(color, layer) == terminal.hue(wanted, layer) } {
+    every color in result { terminal.hue(color, layer) == terminal.hue(wanted, layer) }
+  }
+
   hue = terminal.hue(wanted, layer)
   same = colors.filter(color => terminal.hue(color, layer) == hue)
   if same.is_empty() { copy colors } else { same }
@@ -164,6 +237,12 @@ fn keeping_hue(colors: [Color], wanted: Color, layer: Layer, terminal: Terminal)
 fn legible_colors(look: Look, terminal: Terminal) -> List<Color> {
   claim every foreground in result {
     terminal.has_color(foreground) and Look { ..look, foreground }.is_legible(terminal)
+  }
+
+  claim every foreground: Color {
+    if terminal.offers(foreground) and Look { ..look, foreground }.is_legible(terminal) {
+      result.has(foreground)
+    }
   }
 
   terminal.nearest_colors(look.foreground, :foreground)
