@@ -1,4 +1,4 @@
-import termstyle { Role, RoleError, Sheet, Terminal, Theme }
+import termstyle { Role, RoleError, Sheet, Span, Terminal, Theme, TooNarrow }
 import ./readme { path, pipe, sheet_for, skipped, true_color, warning }
 
 test "markers count where they're shown" {
@@ -18,6 +18,15 @@ test "wide characters and emoji take two columns, and accents none" {
   expect pipe().measure([:text(each("日", "🇯🇵", "👩\u{200d}👧", "👍🏽", "❤\u{fe0f}"))]) == 2
   expect pipe().measure([:text("👩🏽\u{200d}❤\u{fe0f}\u{200d}💋\u{200d}👨🏻")]) == 2
   expect pipe().measure([:text("e\u{301}")]) == 1
+}
+
+test "an Arabic verse sign takes a column, and stays with its digit" {
+  verses: List<Span> = [:text("\u{6dd}1 \u{6dd}2 \u{6dd}3")]
+  expect pipe().measure(verses) == 8
+  expect pipe().wrap(verses, 5) == ["\u{6dd}1 \u{6dd}2", "\u{6dd}3"]
+  expect pipe().wrap(verses, 1) fails TooNarrow { needed: 2 }
+  expect pipe().shorten(verses, 5) == "\u{6dd}1 …"
+  expect pipe().table([[verses, [:text("x")]]], 8) == ["\u{6dd}1 \u{6dd}2  x", "\u{6dd}3"]
 }
 
 test "characters aren't joined across pieces of text" {
