@@ -1,4 +1,5 @@
 import termstyle { Role, RoleError, Sheet, Span, Terminal, Theme, TooNarrow }
+import unicode
 import ./readme { path, pipe, sheet_for, skipped, true_color, warning }
 
 test "markers count where they're shown" {
@@ -27,6 +28,50 @@ test "an Arabic verse sign takes a column, and stays with its digit" {
   expect pipe().wrap(verses, 1) fails TooNarrow { needed: 2 }
   expect pipe().shorten(verses, 5) == "\u{6dd}1 …"
   expect pipe().table([[verses, [:text("x")]]], 8) == ["\u{6dd}1 \u{6dd}2  x", "\u{6dd}3"]
+}
+
+// Whether Unicode says that it's drawn on the character before it, or isn't drawn at all.
+fn needs_no_column(c: Char) -> Bool {
+  is_joining_jamo = Int(c) is 0x1160..=0x11ff | 0xd7b0..=0xd7ff
+
+  // These lay out annotations and hieroglyphs.
+  is_layout_control = Int(c) is 0xfff9..=0xfffb | 0x13430..=0x1343f
+  unicode.category(c) is :nonspacing_mark | :enclosing_mark
+    or unicode.is_default_ignorable(c)
+    or is_joining_jamo
+    or is_layout_control
+}
+
+test "every visible character in Unicode takes a column" {
+  set_time_limit(120s)
+  sheet = pipe()
+  for code in 0..=0x10ffff {
+    c = Char.of(u32(code)) else continue
+    if not needs_no_column(c) {
+      expect (code, sheet.measure([:text("{c}")]) > 0) == (code, true)
+    }
+  }
+}
+
+test "a sign that's put before a number adds one column to whatever it joins" {
+  sign = each(
+    "\u{600}\u{601}\u{602}\u{603}\u{604}\u{605}\u{6dd}\u{70f}\u{890}\u{891}\u{8e2}\u{110bd}\u{110cd}".char_list()
+  )
+  sheet = pipe()
+  for next in [
+    "",
+    "1",
+    "١",
+    " ",
+    "日",
+    "e\u{301}",
+    "1\u{fe0f}\u{20e3}",
+    "👩\u{200d}👧",
+    "\n",
+    "{sign}1",
+  ] {
+    expect sheet.measure([:text("{sign}{next}")]) == 1 + sheet.measure([:text(next)])
+  }
 }
 
 test "characters aren't joined across pieces of text" {

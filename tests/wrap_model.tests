@@ -13,6 +13,7 @@ pub table Letter | typed: Str | shown: Str | width: Int {
   accented_space | " \u{301}" | " \u{301}" | 1
   wide           | "日"       | "日"       | 2
   flag           | "🇯🇵"       | "🇯🇵"       | 2
+  verse_number   | "\u{6dd}1" | "\u{6dd}1" | 2
   invisible      | "\u{200b}" | "\u{200b}" | 0
   line_feed      | "\n"       | `\n`       | 2
   escape         | "\u{1b}"   | `\x1b`     | 4
