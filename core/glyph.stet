@@ -23,12 +23,27 @@ pub Glyphs is Iterator {
     }
 
     if @plain.next() is some(grapheme) {
-      return Glyph { size: grapheme.size, width: unicode.display_width(grapheme) }
+      return Glyph { size: grapheme.size, width: grapheme_width(grapheme) }
     }
 
     c = try @rest.next_char()
     Glyph { size: c.utf8_size(), width: escape(c).size }
   }
+}
+
+// std gives no column to format characters, but the signs that go before a number are drawn.
+fn grapheme_width(grapheme: Str) -> Size {
+  var width = unicode.display_width(grapheme)
+  for c in grapheme.chars {
+    if is_prefixed_sign(c) { width += 1 }
+  }
+
+  width
+}
+
+// Unicode calls these prepended concatenation marks. One is the Arabic end of verse.
+fn is_prefixed_sign(c: Char) -> Bool {
+  Int(c) is 0x600..=0x605 | 0x6dd | 0x70f | 0x890 | 0x891 | 0x8e2 | 0x110bd | 0x110cd
 }
 
 pub fn text_width(text: Str, ascii_only: Bool) -> Size {
