@@ -3,7 +3,7 @@ import ./abilities { Terminal }
 import ./distinction { always_differ, look_different, pin_difference }
 import ./marker { Brackets, markers_differ }
 import ./style { Look, Style }
-import ./substitute { alternatives, is_usable, nearest_style }
+import ./substitute { alternatives, is_usable, nearest_style, passes_over_nearer }
 import ./surroundings { Surroundings }
 import ./theme { Role, RolePair, Theme }
 
@@ -15,7 +15,14 @@ pub data Assignment {
 }
 
 // A role, with what its style has to differ from.
-type Request { role: read Role, nearest: Style, rivals: List<Text>, must_stand_out: Bool }
+type Request {
+  role: read Role,
+  nearest: Style,
+  rivals: List<Text>,
+  // The looks that it leaves to its rivals, even if it chooses before them.
+  reserved: List<Look>,
+  must_stand_out: Bool,
+}
 
 // This is a greedy search, so `Sheet` checks what it comes up with.
 pub fn assign(theme: Theme, terminal: Terminal) -> Assignment {
@@ -38,7 +45,9 @@ pub fn assign(theme: Theme, terminal: Terminal) -> Assignment {
   }
 
   var offered = offered_markers(theme, terminal)
-  requests = theme.roles.map(role => Request.new(role, theme, terminal))
+  usable_roles = theme.roles.filter(role => is_usable(role.style, terminal))
+  usable = Map.of(usable_roles, role => (role.name, role.style.alone()))
+  requests = theme.roles.map(role => Request.new(role, theme, usable, terminal))
   var styles = choose_styles(requests, offered, terminal)
   spec chosen = styles
 
@@ -146,7 +155,9 @@ fn choose_styles(
 }
 
 // Whether nothing stands between the role and its nearest style.
-spec fn Request.is_unrivaled(self) -> Bool { @rivals.is_empty() and not @must_stand_out }
+spec fn Request.is_unrivaled(self) -> Bool {
+  @rivals.is_empty() and @reserved.is_empty() and not @must_stand_out
+}
 
 spec fn Request.may_get(self, name: Str, style: Style) -> Bool {
   name == @role.name and (style == @nearest or not @is_unrivaled())
@@ -189,7 +200,8 @@ fn place(
   }
 }
 
-fn Request.new(role: Role, theme: Theme, terminal: Terminal) -> Request {
+// `usable` has the looks of the roles that need no substitute.
+fn Request.new(role: Role, theme: Theme, usable: Map<Text, Look>, terminal: Terminal) -> Request {
   from role
 
   claim result.role.name == role.name and is_usable(result.nearest, terminal)
@@ -198,7 +210,16 @@ fn Request.new(role: Role, theme: Theme, terminal: Terminal) -> Request {
 
   rivals = theme.rivals_of(role.name)
   must_stand_out = not rivals.is_empty() and catches_the_eye(role.style.alone(), terminal)
-  Request { role, nearest: nearest_style(role.style, terminal), rivals, must_stand_out }
+  nearest = nearest_style(role.style, terminal)
+
+  // Keeping one role's hue shouldn't cost another the very style that it asked for.
+  var reserved = rivals.filter(rival => usable.has(rival)).map(rival => usable[rival])
+  if not reserved.is_empty()
+      and not passes_over_nearer(nearest.alone(), role.style.alone(), terminal) {
+    reserved.clear()
+  }
+
+  Request { role, nearest, rivals, reserved, must_stand_out }
 }
 
 // Dim and gray text is meant to recede, so it would be wrong to make it bold just to be seen.
@@ -228,7 +249,9 @@ fn Request.fall_back(
 }
 
 fn Request.is_met_by(self, style: Style, styles: Map<Text, Style>, terminal: Terminal) -> Bool {
-  not @blends_in(style, terminal) and is_free(style, @rivals, styles, terminal)
+  not @blends_in(style, terminal)
+    and is_free(style, @rivals, styles, terminal)
+    and @reserved.all(look => look_different(style.alone(), look, terminal))
 }
 
 // Whether the style differs from those that the rivals have been given so far.

@@ -79,6 +79,28 @@ fn undimmed(style: Style, wanted: Style) -> Style {
   Style { ..style, weight: if wanted.weight is none { none } else { :normal } }
 }
 
+// Whether a nearer color was passed over, for the sake of a hue or of lightness.
+pub fn passes_over_nearer(given: Look, wanted: Look, terminal: Terminal) -> Bool {
+  if (given.foreground, given.background) == (wanted.foreground, wanted.background) { return false }
+
+  backgrounds = terminal.nearest_colors(wanted.background, :background)
+  foregrounds = legible_colors(Look { ..given, foreground: wanted.foreground }, terminal)
+  has_nearer(backgrounds, given.background, wanted.background, :background, terminal)
+    or has_nearer(foregrounds, given.foreground, wanted.foreground, :foreground, terminal)
+}
+
+fn has_nearer(
+  colors: [Color],
+  given: Color,
+  wanted: Color,
+  layer: Layer,
+  terminal: Terminal,
+) -> Bool {
+  target = terminal.shade(wanted, layer)
+  limit = terminal.shade(given, layer).squared_distance(target)
+  colors.any(color => terminal.shade(color, layer).squared_distance(target) < limit)
+}
+
 // What's added to a style that's taken, in the order that it's tried. Taking emphasis away comes
 // last.
 const fallbacks: List<Style> = [

@@ -17,6 +17,7 @@ fn codes(styles: [Style], terminal: Terminal, are_distinct: Bool = false) -> Lis
 fn text_in(rgb: u32) -> Style { Style { foreground: :rgb(rgb) } }
 
 const red = Style { foreground: termstyle.red }
+const green = Style { foreground: termstyle.green }
 
 const mocha = Terminal {
   ..Terminal.of(:ansi16),
@@ -68,8 +69,25 @@ test "a diff's backgrounds stay green and red" {
 }
 
 test "a distinct role keeps its hue when its color is taken" {
-  (dark, named) = (text_in(0x006400), Style { foreground: termstyle.green })
-  styles = each([named, dark], [dark, named])
+  first = each(green, text_in(0x166534))
+  expect codes([first, text_in(0x006400)], with_8_colors, are_distinct: true) == ["32", "1;32"]
+}
+
+test "a role that passes over a nearer color doesn't take a later rival's own style" {
+  expect codes([text_in(0x006400), green], with_8_colors, are_distinct: true) == ["1;32", "32"]
+
+  grays = [text_in(0x6b7280), Style { foreground: termstyle.white }]
+  expect codes(grays, with_8_colors, are_distinct: true) == ["1;37", "37"]
+
+  badges = [
+    Style { foreground: :rgb(0xffff00), background: termstyle.green },
+    Style { foreground: termstyle.black, background: termstyle.green },
+  ]
+  expect codes(badges, with_8_colors, are_distinct: true) == ["1;30;42", "30;42"]
+}
+
+test "otherwise the earlier role chooses first" {
+  styles = each([text_in(0x00cc00), green], [text_in(0x006400), text_in(0x00cc00)])
   expect codes(styles, with_8_colors, are_distinct: true) == ["32", "1;32"]
 }
 
