@@ -1,7 +1,9 @@
 # Notes
 
 ## Open questions about the spec
-None.
+- **Who gets a color that's one distinct role's substitute and a later rival's own?** The earlier role chooses first, but the ticket says that styles stay kept. Taken as the rival, if the earlier role passed over a nearer color. So with 8 colors, #006400 before the named green becomes bold green, while #00cc00 takes the green. In a crowded theme, other roles' choices can still cost a role its own style.
+- **Does a dim role give up dim to keep its hue?** Taken as no: it has to be legible as it's drawn, and dim is only dropped if no color is. So dim yellow on a cream terminal with 16 colors may become dim green.
+- **Which colors does a terminal "have", as substitutes?** Taken as its palette, without its default colors or the first 16 of 256. So in true color, text may turn gray where a color outside the palette would have kept its hue.
 
 ## Rules that must always hold
 1. My terminal is never sent a color, an emphasis or a link that it didn't declare.
@@ -14,6 +16,8 @@ None.
 8. Wrapping and tables lose nothing but the spaces at a wrap. Everything else appears once, in order, with the look and link that ordinary rendering gives it.
 9. Each of their lines, and a shortened one, keeps rules 1 to 6 when it's printed alone.
 10. What shortening keeps is the start of my document, in order, and the ellipsis is added exactly when something was left out.
+11. A substitute keeps its color's hue, and a gray stays gray, whenever my terminal has such a color that can be read there. Only rule 12 may turn text gray instead.
+12. When a role with a background has a color replaced, its text is clearly lighter or darker than that background, if my terminal has a color of its hue or a gray that is.
 
 ## Other rules that a user would notice
 ### Decided by the owner
@@ -44,14 +48,16 @@ None.
 - `Terminal.of` takes std's `terminal.palette` at its word, even where that gives a vt100 colors, and README.md doesn't warn of it.
 
 ### Styles, markers and links
-- Two colors are alike if they're under 0.07 apart in Oklab, and text needs 0.15 from its background. Text with less gets the nearest color that has enough, even if the terminal could show the one that was asked for.
+- Two colors are alike if they're under 0.07 apart in Oklab, with the toe applied to lightness, and text needs 0.15 from its background. Text with less gets a substitute that has enough, even if the terminal could show the one that was asked for.
 - Bold may or may not brighten the first 8 colors, unless `bold_brightens` is false, so distinct roles have to differ both ways. On a terminal with bold, those colors also have to be legible both ways, even in a role that isn't bold, so black on gray is replaced.
 - Dim counts as three fifths of a color and two fifths of the background that it's drawn on, so dim white on black is like gray. Dim text needs its 0.15 after that, and isn't dim if no color has enough.
-- Where a color's hue can't be kept, it gets the nearest other. But a clear color, with a chroma of 0.07 or more, then isn't replaced by a gray, or a gray by a clear color, while there's another choice. With 256 colors, the first 16 are never substitutes.
+- Where a color's hue can't be kept, it gets the nearest other. But a clear color, with a chroma of 0.07 or more, then isn't replaced by a gray, or a gray by a clear color, while there's another choice.
+- A distinct role that looks for another color never tries a gray for a color, or a color for a gray.
+- `background: :default` isn't a background of the role's own, so it doesn't call for a difference in lightness.
 - Missing bold, italic or underline becomes underline, or else bold. Missing strikethrough becomes dim. None of those is used if the role's own style rules it out. A role whose weight is missing has the normal one, so dim text in a bold heading isn't bold.
 - A distinct role is also kept from looking like ordinary text when it isn't nested, unless its style is only dim, gray or empty. If that can't be done, it isn't a collision.
 - Roles whose marker is off choose their styles first.
-- A marker has to be visible on both sides, and spaces, empty glyphs, format characters and bare accents don't count.
+- A marker has to be visible on both sides, and spaces, empty glyphs, format characters and bare accents don't count. The signs that go before a number are format characters, though they take a column.
 - Two markers are alike if text around them could make them read the same: one's opening ends with the other's, and one's closing starts with the other's. So `*x*` is like `**x**`, but not like `*_x_*`.
 - A distinct role doesn't inherit a weight or a background that might fade it into a rival. That's judged over the whole range of the theme's backgrounds, so it can be stricter than it needs to be.
 - A nested role doesn't inherit a color, or dim, that would hide its text.

@@ -80,7 +80,7 @@ In a pipe, that prints:
 - **Each line can be printed alone.** It has its own styles, links and markers, and no line feed.
 - **A line that's too long** ends before the last run of spaces that lets it fit, and that run is dropped. Failing that, it ends after the last character that fits.
 - **A table's columns** are two spaces apart. The widest are narrowed until it fits, and their cells are wrapped. Padding has no style or link, and no line ends in it.
-- **A character** is what a reader sees as one, such as a letter with its accents, a flag, a joined emoji or an escape like `\x1b`. East Asian wide characters and emoji take two columns.
+- **A character** is what a reader sees as one, such as a letter with its accents, a flag, a joined emoji or an escape like `\x1b`. East Asian wide characters and emoji take two columns. A sign that goes before a number, such as the Arabic end of verse, takes one, and is joined to what follows it.
 - **Characters aren't joined across separate pieces of text.** If you split one between two `:text` spans, each part is measured alone and a line may end between them, though a terminal may draw them as one, in another width. The same goes for an accent after an escape: it's measured alone, as a character of no width, though a terminal may draw it on the escape's last letter or digit. If that makes a keycap, it takes a column more than was counted.
 
 A status or progress line has to stay on one row, so shorten it instead:
@@ -102,9 +102,27 @@ In a pipe, that prints:
 
 Measuring, wrapping, tables and shortening each hold about 50 bytes for every character while they run, even one that's cut off.
 
+## How a color is replaced
+A style is kept if the terminal has it and it's legible. Otherwise a color, of text or of a background, gets the nearest legible one **of its own hue**, even if one of another hue is nearer. If the terminal has none, it gets the nearest other.
+
+One rule says what a color's hue is, by the chroma and angle that CSS's `oklch()` gives it. With a chroma of up to 0.04, it's a **gray**, like #6b7280 and #928374. With more, its angle decides:
+
+| Red | Yellow | Green | Cyan | Blue | Magenta |
+|-|-|-|-|-|-|
+| 0° to 50° | 50° to 115° | 115° to 170° | 170° to 230° | 230° to 295° | 295° to 360° |
+
+If a role has a background of its own and either of its colors is replaced, its text is also made lighter or darker than that background by a third of the way from black to white. If no legible color of the text's hue is that far off, it gets the nearest gray that is, so #ffff00 on #008000 is black on green with 8 colors. If there's no such gray either, it only has to be legible. That's judged of the role alone, in normal weight.
+
+The rule has limits:
+- **Its edges are sharp.** Two colors that look alike can fall on either side of one, and get quite different substitutes.
+- **It has no orange, brown, pink or purple.** #f76b15 is a red and #ff8c00 a yellow, and a dark brown may become olive.
+- **A faint tint is a gray,** so a diff's backgrounds in #e6ffec and #ffebe9 both lose their color when they're replaced. **A strongly tinted gray is a color,** so the slate #64748b is a blue.
+- **A named color is judged by how it looks, and not by its name.** Gruvbox's green is a yellow, and Solarized's black is a cyan.
+- **Substitutes come from the palette,** even in true color. They're never the terminal's default colors, or the first 16 of 256.
+
 ## How roles are kept apart
-1. Each role gets its nearest supported style. Colors are compared as a reader sees them, so #ff0000 and #fe0000 are alike.
-2. If a distinct role would look like another, it tries a color that's nearly as close, then bold, underline or both.
+1. Each role gets its nearest supported style. Colors are compared as a reader sees them, so #ff0000 and #fe0000 are alike. A role that passes over a nearer color, for its hue or lightness, leaves a rival the style that it asked for if the terminal has that.
+2. If a distinct role would look like another, it tries a color that's nearly as close and keeps to the rules above, then bold, underline or both.
 3. If those run out, two roles share a look and both show their markers.
 4. If they can't, because one's marker is `:off` or the two markers could read the same, as `*x*` in itself and `**x**` do, that's a collision.
 
@@ -113,7 +131,7 @@ This holds under nesting too. If a warning differs from an error only by not bei
 ## What's proved, and what's tested
 The proofs about `render` are about the bytes that it returns, as a strict terminal reads them. That terminal is written out in core/screen.stet, and what a document should show is in core/span.stet. That real terminals behave like it isn't proved. The proofs cover the calls that return, and don't rule out a panic.
 
-Distances between colors are in Oklab, where black to white is 1.
+Distances between colors are in Oklab, with its lightness corrected for screens by the "toe" that its author gives. Black to white is 1.
 
 Proved, for every theme, terminal and document:
 - Output uses no color, emphasis or link that the terminal didn't declare, is never both bold and dim, and is all ASCII under `ascii_only`.
@@ -121,8 +139,9 @@ Proved, for every theme, terminal and document:
 - The screen shows exactly the document's text, markers and addresses, in order, each in the look and link of the spans around it. A role inherits what its fitted style leaves out, though it may give up colors or dim if together they'd hide its text.
 - Each control character in text becomes an escape in printable ASCII. The rest is left alone, unless `ascii_only` has it spelled out too. The only control characters in the output are line breaks and the package's own sequences. A link's address has only visible ASCII.
 - Every sequence changes something. At most one for the look and one for the link come before each piece of text, or at the end. A space or a line break counts as text, though its color can't be seen.
-- All text is at least 0.15 from its background as it's drawn, whether normal, bold or dim, and whether or not bold brightens it. The terminal's own two default colors are taken to pass, unless they're dimmed. Hue counts toward that distance, so a pair such as yellow on green passes though it's hard to read.
+- All text is at least 0.15 from its background as it's drawn, whether normal, bold or dim, and whether or not bold brightens it. The terminal's own two default colors are taken to pass, unless they're dimmed. Hue counts toward that distance, so yellow on green passes if you ask for it, though it's hard to read.
 - A role that isn't in a `distinct` group has no marker, and keeps its style if the terminal has it and it's legible. On a terminal with bold, it has to be legible in bold too. Wherever it's nested, it has the weight that it asked for or else the normal one, and no emphasis that it turned off. No role gets a marker but its own.
+- If such a role's colors are replaced, each keeps its hue where a substitute of that hue is legible. On a background of its own, its text is a third lighter or darker where a legible substitute of its hue, or a gray, is that far off, and only that can make it give up its hue for gray. This says nothing of a role that's left with no colors at all.
 - Two distinct roles are either reported as a collision, or differ however they're nested. They differ in emphasis, by 0.07 in their text's color or background, or in their markers. That holds whether or not bold brightens, and takes dim to keep three fifths of a color. It's only about text whose innermost role is one of the two.
 - Markers that keep two roles apart differ right next to the content, whatever is written around them. They're compared as characters, so a Latin and a Cyrillic a differ. They needn't show where a role ends: `'a'b'c'` may be two quoted pieces, or one inside another. Text can also imitate a marker.
 - `new_lossy` fails only for a malformed theme, `new` only for that or a collision, and `render` only for a role that the theme lacks.
@@ -132,18 +151,20 @@ Proved of measuring, wrapping, tables and shortening:
 - A shortened line shows the whole document, with a space for each line break, or else the document's start and then an ellipsis. The start keeps its looks and links, and the ellipsis has those of what came next. That the rest is then left out, with only closing markers after the ellipsis, is only tested.
 - All four fail with a `RoleError` exactly when the document uses a role that the theme lacks, whatever the width.
 
-The rules about width are proved only of the steps that choose the lines, by the package's own count of columns. That those steps are given your width, and that the count matches what's printed, are only tested. The count can be too low: it gives no column to a few visible signs, such as the Arabic end of verse, U+06DD.
+The rules about width are proved only of the steps that choose the lines, by the package's own count of columns. That those steps are given your width, and that the count matches what's printed, are only tested.
 - No line is wider than you asked for.
 - A document that fits isn't shortened, and a line that fits isn't wrapped.
 - The places chosen for wrapping put every character on one line, in order, except for spaces after a line's end. Splitting a document into characters, and making lines from those places, are only tested.
 
 Only tested:
-- How a color becomes a point in Oklab, and how bold and dim change it. The proofs take those as given, and the tests compare them with a second version in tests/eye.tests.
-- That a substitute is the nearest color or emphasis, and that a distinct role stays as near to its own style as it can. The nearest color needn't have the same hue: with 16 colors, a dark green such as #006400 becomes red.
+- How a color becomes a point in Oklab, which hue it has, and how bold and dim change it. The proofs take those as given, and the tests compare them with a second version in tests/eye.tests.
+- That a substitute is the nearest color of its hue, or the nearest emphasis, and that a role only loses its background if no text can be read on it.
+- That a distinct role stays as near to its own style as it can, and keeps to the rules on hue and lightness.
 - That fallbacks come in the order above. Roles with different names don't collide if they keep their default markers, unless those could read the same, and nor do four roles on a terminal with bold and underline. Other themes may get a collision that a better search would avoid.
 - How a marker is written, and which markers a reader takes for blank or for the same, ignoring spacing and encoding.
 - How each escape is spelled, which characters of a URL are percent-encoded, which role a `RoleError` names, and that error messages are safe to print.
 - That no sequence holds a code that it could do without.
+- That every visible character in Unicode takes a column, unless it's drawn on the one before it.
 - The rest of measuring, wrapping and tables, against slow models in tests/: the width that's measured or needed, when a width is refused, where lines end, that each keeps its text, markers, looks and links, and how columns are narrowed and padded.
 - The rest of shortening, against a slow model and examples: that it keeps as much as it can and cuts between characters, which markers are around the ellipsis, when a width is refused, and that the width it asks for is the least.
 - That rendering, measuring, wrapping, tables and shortening take time in proportion to their input and output.
