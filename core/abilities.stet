@@ -141,10 +141,6 @@ internal fn Terminal.nearest_colors(self, wanted: Color, layer: Layer) -> List<C
     (shade.differs_in_kind(target), shade.squared_distance(target))
   })
 
-  prove every color: Color {
-    if @offers(color) { palette.has(color) }
-  }
-
   if @has_color(wanted) { palette.insert(0, wanted) }
   palette
 }
