@@ -1,7 +1,7 @@
 # Notes
 
 ## Open questions about the spec
-- **Who gets a color that's one distinct role's substitute and a later rival's own?** The earlier role chooses first, but the ticket says that styles stay kept. Taken as the rival, if the earlier role passed over a nearer color. So with 8 colors, #006400 before the named green becomes bold green, while #00cc00 takes the green. In a crowded theme, other roles' choices can still cost a role its own style.
+- **Who gets a color that's one distinct role's substitute and a later rival's own?** The earlier role chooses first, but the ticket says that styles stay kept. Taken as the rival, if the earlier role passed over a nearer color. So with 8 colors, #006400 before the named green becomes bold green, while #00cc00 takes the green. A pale tinted gray likewise takes the named white, as a pure gray does.
 - **Does a dim role give up dim to keep its hue?** Taken as no: it has to be legible as it's drawn, and dim is only dropped if no color is. So dim yellow on a cream terminal with 16 colors may become dim green.
 - **Which colors does a terminal "have", as substitutes?** Taken as its palette, without its default colors or the first 16 of 256. So in true color, text may turn gray where a color outside the palette would have kept its hue.
 
