@@ -51,6 +51,8 @@ demo/main.stet prints one report for six kinds of terminal: as it is, wrapped, s
 
 The package does no input or output. It assumes xterm's colors, light on black, unless you set the terminal's `foreground`, `background` and `named_colors`. Do set them for a light terminal, or black text will be turned gray to keep it legible.
 
+`Terminal.of` takes std's palette at its word, so the first example sends colors when `TERM` is vt52, vt100 or xterm-mono, though those terminals have none.
+
 ## Fitting to a width
 Markers, escapes and addresses take different room on different terminals, so let the sheet do the counting:
 
@@ -131,7 +133,7 @@ This holds under nesting too. If a warning differs from an error only by not bei
 ## What's proved, and what's tested
 The proofs about `render` are about the bytes that it returns, as a strict terminal reads them. That terminal is written out in core/screen.stet, and what a document should show is in core/span.stet. That real terminals behave like it isn't proved. The proofs cover the calls that return, and don't rule out a panic.
 
-Distances between colors are in Oklab, with its lightness corrected for screens by the "toe" that its author gives. Black to white is 1.
+Distances between colors are in Oklab, with its lightness corrected for screens by the "toe" that its author gives. Black to white is 1. Two colors are alike if they're under 0.07 apart, and text is legible if it's at least 0.15 from its background.
 
 Proved, for every theme, terminal and document:
 - Output uses no color, emphasis or link that the terminal didn't declare, is never both bold and dim, and is all ASCII under `ascii_only`.

@@ -1,5 +1,5 @@
-// The measures in NOTES.md, worked out in floats from the published formulas for sRGB and Oklab. It
-// shares no code with the package.
+// The measures in README.md, worked out in floats from the published formulas for sRGB and Oklab.
+// It shares no code with the package.
 import termstyle { Terminal }
 import ./screen { Paint }
 

@@ -1,4 +1,4 @@
-// Judges the colors that reach the screen by the measures in NOTES.md.
+// Judges the colors that reach the screen by the measures in README.md.
 import random { Rng }
 import termstyle { Color, ColorDepth, Role, RolePair, Sheet, Span, Style, Terminal, Theme, Weight }
 import ./eye { can_read, can_tell_apart, chroma, color_distance, hues, rounding, split }
