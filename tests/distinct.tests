@@ -63,6 +63,10 @@ test "roles with the same color fall back on bold and underline" {
   expect samples([red, red], Terminal { colors: :ansi8, underline: true }) == "^[31ma ^[4;31mb"
 }
 
+test "a fallback may add emphasis that the role turned off" {
+  expect samples([red, Style { ..red, weight: :normal }], Terminal.of(:ansi16)) == "^[31ma ^[1;31mb"
+}
+
 test "colors that are too close to tell apart collide, even where both can be shown" {
   reds = [Style { foreground: :rgb(0xff0000) }, Style { foreground: :rgb(0xfe0000) }]
   expect samples(reds, Terminal.of(:true_color)) == "^[38;2;255;0;0ma ^[1;38;2;254;0;0mb"

@@ -21,6 +21,13 @@ test "wide characters and emoji take two columns, and accents none" {
   expect pipe().measure([:text("e\u{301}")]) == 1
 }
 
+fn joined_women(count: Size) -> Span { :text(List.filled(count, "\u{1f469}").join("\u{200d}")) }
+
+test "each emoji that's joined after the fourth takes two more columns, and can't be broken off" {
+  expect [4, 5, 6].map(count => pipe().measure([joined_women(count)])) == [2, 4, 6]
+  expect pipe().wrap([joined_women(5)], 3) fails TooNarrow { needed: 4 }
+}
+
 test "an Arabic verse sign takes a column, and stays with its digit" {
   verses: List<Span> = [:text("\u{6dd}1 \u{6dd}2 \u{6dd}3")]
   expect pipe().measure(verses) == 8

@@ -46,6 +46,14 @@ test "missing italic isn't replaced by something that the role ruled out" {
   expect nested(Style {}, not_underlined, Terminal.of(:ansi16)) == "^[1mx^[0m"
 }
 
+test "a style is fitted as it looks alone, whatever it's nested in" {
+  terminal = Terminal.of(:ansi16)
+  (on_yellow, black) =
+    (Style { background: termstyle.yellow }, Style { foreground: termstyle.black })
+  expect nested(on_yellow, black, terminal) == "^[90;43mx^[0m"
+  expect nested(Style { italic: true }, Style { italic: false }, terminal) == "^[4mx^[0m"
+}
+
 test "nothing is sent for empty spans, or between spans that look the same" {
   expect render([]) == ""
   expect render([:role("warning", [:role("path", []), :text("")])]) == ""

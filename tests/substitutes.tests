@@ -134,3 +134,39 @@ test "where no gray can be read, a gray takes a muted color before a clear one" 
 
   expect codes([text_in(each(0x727272, 0x6b7280))], solarized_light) == ["30"]
 }
+
+test "with 8 colors, slate is a blue, and two oranges fall on either side of red's edge" {
+  styles = [text_in(0x64748b), text_in(0xf76b15), text_in(0xff8c00)]
+  expect codes(styles, with_8_colors) == ["34", "31", "33"]
+}
+
+test "faintly tinted backgrounds become grays" {
+  on_white = Terminal { ..Terminal.of(:ansi256), foreground: 0x000000, background: 0xffffff }
+  lines = [Style { background: :rgb(0xe6ffec) }, Style { background: :rgb(0xffebe9) }]
+  expect codes(lines, on_white) == ["48;5;231", "48;5;255"]
+}
+
+test "a pale tinted gray takes the named white from a later rival" {
+  grays = [text_in(0xd1d5db), Style { foreground: termstyle.white }]
+  expect codes(grays, with_8_colors, are_distinct: true) == ["37", "1;37"]
+}
+
+test "a dim role gives up its hue before it gives up dim" {
+  on_cream = Terminal {
+    ..Terminal.of(:ansi16),
+    dim: true,
+    foreground: 0x000000,
+    background: 0xfdf6e3,
+  }
+
+  yellow = Style { foreground: termstyle.yellow }
+  expect codes([yellow, Style { ..yellow, weight: :dim }], on_cream) == ["33", "2;32"]
+}
+
+test "the default background calls for no difference in lightness, but the named black does" {
+  styles = [
+    Style { ..text_in(0x000000), background: :default },
+    Style { ..text_in(0x000000), background: termstyle.black },
+  ]
+  expect codes(styles, Terminal.of(:ansi256)) == ["38;5;235", "38;5;239;40"]
+}
