@@ -1,9 +1,10 @@
 // Chooses each role's style, and whether it needs its marker, for a terminal.
 import ./abilities { Terminal }
 import ./distinction { always_differ, look_different, pin_difference }
+import ./fallback { alternatives }
 import ./marker { Brackets, markers_differ }
 import ./style { Look, Style }
-import ./substitute { alternatives, is_usable, nearest_style, passes_over_nearer }
+import ./substitute { is_usable, nearest_style, passes_over_nearer }
 import ./surroundings { Surroundings }
 import ./theme { Role, RolePair, Theme }
 

@@ -1,6 +1,7 @@
 // Finds the nearest style that a terminal supports.
 import ./abilities { Color, Layer, Terminal }
-import ./style { Look, Style, Weight }
+import ./emphasis { nearest_emphasis, undimmed }
+import ./style { Look, Style }
 
 // Whether the terminal can show the style, and a reader can read it.
 pub fn is_usable(style: Style, terminal: Terminal) -> Bool {
@@ -73,12 +74,6 @@ pub fn nearest_style(wanted: Style, terminal: Terminal) -> Style {
   if colorless.alone().is_legible(terminal) { colorless } else { undimmed(colorless, wanted) }
 }
 
-// Only a role that asked for no weight goes back to inheriting one.
-fn undimmed(style: Style, wanted: Style) -> Style {
-  if style.weight != :dim { return style }
-  Style { ..style, weight: if wanted.weight is none { none } else { :normal } }
-}
-
 // Whether a nearer color was passed over, for the sake of a hue or of lightness.
 pub fn passes_over_nearer(given: Look, wanted: Look, terminal: Terminal) -> Bool {
   if (given.foreground, given.background) == (wanted.foreground, wanted.background) { return false }
@@ -101,63 +96,9 @@ fn has_nearer(
   colors.any(color => terminal.shade(color, layer).squared_distance(target) < limit)
 }
 
-// What's added to a style that's taken, in the order that it's tried. Taking emphasis away comes
-// last.
-const fallbacks: List<Style> = [
-  Style {},
-  Style { weight: :bold },
-  Style { underline: true },
-  Style { weight: :bold, underline: true },
-  Style { weight: :normal, underline: true },
-  Style { weight: :bold, underline: false },
-  Style { weight: :normal, underline: false },
-]
-
-// The styles that a role could be given if its nearest is taken, best first.
-pub fn alternatives(wanted: Style, terminal: Terminal) -> List<Style> {
-  claim every style in result { is_usable(style, terminal) }
-
-  nearest = nearest_style(wanted, terminal)
-  bases = with_close_colors(nearest, wanted, terminal)
-
-  // A fallback that ends dim may be able to show a hue that dim would have hidden.
-  undimmed_bases = if nearest.weight == :dim and not keeps_hue(nearest, wanted, terminal) {
-    refitted = nearest_style(Style { ..wanted, weight: :normal }, terminal)
-    with_close_colors(refitted, wanted, terminal)
-  } else {
-    copy bases
-  }
-
-  var styles = List<Style>()
-  for fallback in fallbacks {
-    candidates = if fallback.weight is none { bases } else { undimmed_bases }
-    for base in candidates {
-      style = Style {
-        ..base,
-        weight: fallback.weight else base.weight,
-        underline: fallback.underline else base.underline,
-      }
-
-      if is_usable(style, terminal) { styles.push(style) }
-    }
-  }
-
-  styles
-}
-
-fn keeps_hue(style: Style, wanted: Style, terminal: Terminal) -> Bool {
-  terminal.hue(style.alone().foreground, :foreground)
-    == terminal.hue(wanted.alone().foreground, :foreground)
-}
-
-fn with_close_colors(nearest: Style, wanted: Style, terminal: Terminal) -> List<Style> {
-  colors = close_colors(wanted, nearest.alone(), terminal)
-  [nearest] + colors.map(color => Style { ..nearest, foreground: color })
-}
-
 // The other text colors that are at most half as far again as the look's, which is the nearest. One
 // that's further off would change the role's meaning.
-fn close_colors(wanted: Style, look: Look, terminal: Terminal) -> List<Color> {
+pub fn close_colors(wanted: Style, look: Look, terminal: Terminal) -> List<Color> {
   color = wanted.foreground else return []
   target = terminal.shade(color, :foreground)
   least = terminal.shade(look.foreground, :foreground).squared_distance(target)
@@ -273,39 +214,4 @@ fn legible_colors(look: Look, terminal: Terminal) -> List<Color> {
 
 fn unless_inherited(color: Color, wanted: Color?) -> Color? {
   if wanted is none and color == :default { none } else { color }
-}
-
-// Underline stands in for bold or italic, bold for underline or italic, and dim for strikethrough,
-// unless the role rules that out. A missing weight becomes normal, or its opposite could be
-// inherited.
-fn nearest_emphasis(wanted: Style, terminal: Terminal) -> Style {
-  var style = wanted, lacks_stress = false
-  if wanted.weight == :bold and not terminal.bold {
-    style.weight = :normal
-    lacks_stress = true
-  }
-
-  if wanted.italic == true and not terminal.italic {
-    style.italic = none
-    lacks_stress = true
-  }
-
-  if wanted.underline == true and not terminal.underline {
-    style.underline = none
-    lacks_stress = true
-  }
-
-  if wanted.weight == :dim and not terminal.dim { style.weight = :normal }
-  if wanted.strikethrough == true and not terminal.strikethrough {
-    style.strikethrough = none
-    if terminal.dim and wanted.weight is none { style.weight = :dim }
-  }
-
-  if lacks_stress and terminal.underline and wanted.underline != false {
-    style.underline = true
-  } else if lacks_stress and terminal.bold and wanted.weight is none {
-    style.weight = :bold
-  }
-
-  style
 }
