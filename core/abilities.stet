@@ -1,4 +1,4 @@
-// What a terminal can show, and which of its colors comes nearest to one that it can't.
+// What a terminal can show, and how its colors appear.
 import colors { ColorSupport }
 import ./shade { Hue, Rgb, Shade }
 
@@ -102,7 +102,7 @@ internal fn Terminal.is_legible(self, foreground: Color, background: Color) -> B
     and @bold_shade(foreground).is_legible_on(behind)
 }
 
-fn Terminal.palette_rgb(self, index: u8) -> Rgb {
+internal fn Terminal.palette_rgb(self, index: u8) -> Rgb {
   if index < 16 { return @named_colors[index] }
   if index >= 232 { return (8 + 10 * u32(index - 232)) * 0x010101 }
 
@@ -115,9 +115,9 @@ internal spec fn Terminal.offers(self, color: Color) -> Bool {
   color is :palette(index) and @has_color(color) and (index >= 16 or @colors is :ansi8 | :ansi16)
 }
 
-// The colors that could stand in for `wanted`, best first. That's `wanted` itself if the terminal
-// has it, and the list is empty only if the terminal has no colors.
-internal fn Terminal.nearest_colors(self, wanted: Color, layer: Layer) -> List<Color> {
+// The colors to choose from for `wanted`, which are `wanted` itself if the terminal has it, and
+// then all that it offers. The list is empty only if the terminal has no colors.
+internal fn Terminal.candidates_for(self, wanted: Color) -> List<Color> {
   claim every color in result { @has_color(color) }
   claim if @has_color(wanted) { result.first() == wanted }
   claim every color: Color {
@@ -134,12 +134,6 @@ internal fn Terminal.nearest_colors(self, wanted: Color, layer: Layer) -> List<C
 
     palette.push(:palette(u8(index)))
   }
-
-  target = @shade(wanted, layer)
-  palette.sort_by(color => {
-    shade = @shade(color, layer)
-    (shade.differs_in_kind(target), shade.squared_distance(target))
-  })
 
   if @has_color(wanted) { palette.insert(0, wanted) }
   palette

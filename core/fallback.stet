@@ -1,7 +1,8 @@
 // The other styles that a distinct role can try when its nearest is taken.
 import ./abilities { Terminal }
+import ./color_choice { runners_up }
 import ./style { Style }
-import ./substitute { close_colors, is_usable, nearest_style }
+import ./substitute { is_usable, nearest_style }
 
 // What's added to a style that's taken, in the order that it's tried. Taking emphasis away comes
 // last.
@@ -20,12 +21,12 @@ pub fn alternatives(wanted: Style, terminal: Terminal) -> List<Style> {
   claim every style in result { is_usable(style, terminal) }
 
   nearest = nearest_style(wanted, terminal)
-  bases = with_close_colors(nearest, wanted, terminal)
+  bases = with_runners_up(nearest, wanted, terminal)
 
   // A fallback that ends dim may be able to show a hue that dim would have hidden.
   undimmed_bases = if nearest.weight == :dim and not has_wanted_hue(nearest, wanted, terminal) {
     refitted = nearest_style(Style { ..wanted, weight: :normal }, terminal)
-    with_close_colors(refitted, wanted, terminal)
+    with_runners_up(refitted, wanted, terminal)
   } else {
     copy bases
   }
@@ -52,7 +53,8 @@ fn has_wanted_hue(style: Style, wanted: Style, terminal: Terminal) -> Bool {
     == terminal.hue(wanted.alone().foreground, :foreground)
 }
 
-fn with_close_colors(nearest: Style, wanted: Style, terminal: Terminal) -> List<Style> {
-  colors = close_colors(wanted, nearest.alone(), terminal)
+fn with_runners_up(nearest: Style, wanted: Style, terminal: Terminal) -> List<Style> {
+  wanted_color = wanted.foreground else return [nearest]
+  colors = runners_up(nearest.alone(), wanted_color, terminal)
   [nearest] + colors.map(color => Style { ..nearest, foreground: color })
 }

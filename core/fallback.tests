@@ -1,4 +1,4 @@
-test "a clear color doesn't fall back on a gray" {
+test "a vivid color doesn't fall back on a gray" {
   styles = alternatives(Style { foreground: :rgb(0x859900) }, Terminal { colors: :ansi16 })
   expect not styles.is_empty()
     and styles.all(style => style.foreground is not some(:palette(7 | 8 | 15)))

@@ -14,7 +14,7 @@ type Coordinate = Int where -1000 <= it <= 1000
 const min_difference = 70
 const min_contrast = 150
 
-const min_colorful_chroma = 70
+const min_vivid_chroma = 70
 
 // A chroma of 40.5. That takes in most themes' tinted grays, and none of the colors in xterm's
 // cube.
@@ -56,7 +56,7 @@ pub fn Shade.is_legible_on(self, background: Shade) -> Bool {
 }
 
 // Whether it's lighter or darker than the background by a third of the way from black to white.
-pub fn Shade.is_clear_of(self, background: Shade) -> Bool {
+pub fn Shade.is_far_in_lightness_from(self, background: Shade) -> Bool {
   3 * (@lightness - background.lightness).abs() >= 1000
 }
 
@@ -69,13 +69,8 @@ pub fn Shade.faded(self, background: Shade) -> Shade {
   }
 }
 
-// Whether one is clearly a color and the other is a gray. By distance alone, a muted green is
-// nearer to gray than to the vivid green of a small palette, but gray doesn't mean what green does.
-pub fn Shade.differs_in_kind(self, other: Shade) -> Bool {
-  (@is_colorful() and other.is_gray()) or (@is_gray() and other.is_colorful())
-}
-
-fn Shade.is_colorful(self) -> Bool { square(@a) + square(@b) >= square(min_colorful_chroma) }
+// A color that's neither vivid nor a gray is muted.
+pub fn Shade.is_vivid(self) -> Bool { square(@a) + square(@b) >= square(min_vivid_chroma) }
 pub fn Shade.is_gray(self) -> Bool { square(@a) + square(@b) <= max_gray_squared_chroma }
 
 // What a reader would call a color, given only the names that a terminal has.

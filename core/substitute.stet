@@ -1,48 +1,13 @@
 // Finds the nearest style that a terminal supports.
 import ./abilities { Color, Layer, Terminal }
+import ./color_choice { best_background, best_text_colors, legible_colors }
 import ./emphasis { nearest_emphasis, undimmed }
+import ./faithful { is_faithful }
 import ./style { Look, Style }
 
 // Whether the terminal can show the style, and a reader can read it.
 pub fn is_usable(style: Style, terminal: Terminal) -> Bool {
   style.alone().is_supported(terminal) and style.alone().is_legible(terminal)
-}
-
-// Whether no other substitute would have done better at keeping a hue, or at making the text
-// clearly lighter or darker than its background.
-spec fn is_faithful(given: Look, wanted: Look, terminal: Terminal) -> Bool {
-  is_faithful_text(given, wanted.foreground, terminal) and every other: Color {
-    if terminal.offers(other)
-        and terminal.hue(other, :background) == terminal.hue(wanted.background, :background) {
-      terminal.hue(given.background, :background) == terminal.hue(wanted.background, :background)
-    }
-  }
-}
-
-spec fn is_faithful_text(given: Look, wanted: Color, terminal: Terminal) -> Bool {
-  every foreground: Color {
-    other = Look { ..given, foreground }
-    if terminal.offers(foreground) and other.is_legible(terminal) {
-      merit(given, wanted, terminal) >= merit(other, wanted, terminal)
-    }
-  }
-}
-
-// How well the look's text stands in for the wanted color. More is better.
-spec fn merit(look: Look, wanted: Color, terminal: Terminal) -> Int {
-  shade = terminal.shade(look.foreground, :foreground)
-  has_hue = shade.hue() == terminal.hue(wanted, :foreground)
-  is_clear =
-    look.background != :default and (shade.lightness - look.paper(terminal).lightness).abs() > 333
-  if is_clear and has_hue {
-    3
-  } else if is_clear and shade.is_gray() {
-    2
-  } else if has_hue {
-    1
-  } else {
-    0
-  }
 }
 
 pub fn nearest_style(wanted: Style, terminal: Terminal) -> Style {
@@ -78,7 +43,7 @@ pub fn nearest_style(wanted: Style, terminal: Terminal) -> Style {
 pub fn passes_over_nearer(given: Look, wanted: Look, terminal: Terminal) -> Bool {
   if (given.foreground, given.background) == (wanted.foreground, wanted.background) { return false }
 
-  backgrounds = terminal.nearest_colors(wanted.background, :background)
+  backgrounds = terminal.candidates_for(wanted.background)
   foregrounds = legible_colors(Look { ..given, foreground: wanted.foreground }, terminal)
   has_nearer(backgrounds, given.background, wanted.background, :background, terminal)
     or has_nearer(foregrounds, given.foreground, wanted.foreground, :foreground, terminal)
@@ -94,20 +59,6 @@ fn has_nearer(
   target = terminal.shade(wanted, layer)
   limit = terminal.shade(given, layer).squared_distance(target)
   colors.any(color => terminal.shade(color, layer).squared_distance(target) < limit)
-}
-
-// The other text colors that are at most half as far again as the look's, which is the nearest. One
-// that's further off would change the role's meaning.
-pub fn close_colors(wanted: Style, look: Look, terminal: Terminal) -> List<Color> {
-  color = wanted.foreground else return []
-  target = terminal.shade(color, :foreground)
-  least = terminal.shade(look.foreground, :foreground).squared_distance(target)
-  text_colors(Look { ..look, foreground: color }, terminal).filter(candidate => {
-    shade = terminal.shade(candidate, :foreground)
-    candidate != look.foreground
-      and shade.is_gray() == target.is_gray()
-      and 4 * shade.squared_distance(target) <= 9 * least
-  })
 }
 
 // Unless both colors can be kept, the background gets its best substitute, and the text the best
@@ -133,83 +84,13 @@ fn with_nearest_colors(style: Style, terminal: Terminal) -> Style? {
     return style
   }
 
-  backgrounds = terminal.nearest_colors(wanted.background, :background)
-  background =
-    keeping_hue(backgrounds, wanted.background, :background, terminal).first() else :default
-  foreground = try text_colors(Look { ..wanted, background }, terminal).first()
+  background = best_background(wanted.background, terminal) else :default
+  foreground = try best_text_colors(Look { ..wanted, background }, terminal).first()
   Style {
     ..style,
     foreground: unless_inherited(foreground, style.foreground),
     background: unless_inherited(background, style.background),
   }
-}
-
-// The colors that the look's text could have once a color has to be replaced, best first. On a
-// background of its own, being clearly lighter or darker is worth turning gray for.
-fn text_colors(look: Look, terminal: Terminal) -> List<Color> {
-  claim every foreground in result {
-    terminal.has_color(foreground) and Look { ..look, foreground }.is_legible(terminal)
-  }
-
-  claim every foreground in result {
-    is_faithful_text(Look { ..look, foreground }, look.foreground, terminal)
-  }
-
-  legible = legible_colors(look, terminal)
-  clear = clear_of_background(legible, look, terminal)
-  keeping_hue(
-    if clear.is_empty() { legible } else { clear },
-    look.foreground,
-    :foreground,
-    terminal,
-  )
-}
-
-// Those that are gray or have the text's hue, and are clearly lighter or darker than a background
-// of the look's own.
-fn clear_of_background(colors: [Color], look: Look, terminal: Terminal) -> List<Color> {
-  claim every foreground: Color {
-    result.has(foreground)
-      == (colors.has(foreground)
-        and merit(Look { ..look, foreground }, look.foreground, terminal) >= 2)
-  }
-
-  if look.background == :default { return [] }
-
-  (hue, paper) = (terminal.hue(look.foreground, :foreground), look.paper(terminal))
-  colors.filter(color => {
-    shade = terminal.shade(color, :foreground)
-    shade.is_clear_of(paper) and (shade.is_gray() or shade.hue() == hue)
-  })
-}
-
-// Those that have the wanted color's hue, or all of them if none has. Another hue may be nearer,
-// as red is to dark green, but it would mean something else.
-fn keeping_hue(colors: [Color], wanted: Color, layer: Layer, terminal: Terminal) -> List<Color> {
-  claim every color in result { colors.has(color) }
-  claim result.is_empty() == colors.is_empty()
-  claim if any color in colors { terminal.hue(color, layer) == terminal.hue(wanted, layer) } {
-    every color in result { terminal.hue(color, layer) == terminal.hue(wanted, layer) }
-  }
-
-  hue = terminal.hue(wanted, layer)
-  same = colors.filter(color => terminal.hue(color, layer) == hue)
-  if same.is_empty() { copy colors } else { same }
-}
-
-fn legible_colors(look: Look, terminal: Terminal) -> List<Color> {
-  claim every foreground in result {
-    terminal.has_color(foreground) and Look { ..look, foreground }.is_legible(terminal)
-  }
-
-  claim every foreground: Color {
-    if terminal.offers(foreground) and Look { ..look, foreground }.is_legible(terminal) {
-      result.has(foreground)
-    }
-  }
-
-  terminal.nearest_colors(look.foreground, :foreground)
-    .filter(foreground => Look { ..look, foreground }.is_legible(terminal))
 }
 
 fn unless_inherited(color: Color, wanted: Color?) -> Color? {

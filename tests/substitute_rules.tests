@@ -70,11 +70,11 @@ fn expect_faithful(style: Style, given: Paint, terminal: Terminal) {
   if behind.is_empty() {
     expect_same_hue(text, given.foreground, legible_in(given, terminal), terminal)
   } else {
-    expect_clear_of_background(text, given, terminal)
+    expect_far_from_background(text, given, terminal)
   }
 }
 
-fn expect_clear_of_background(text: [Int], given: Paint, terminal: Terminal) {
+fn expect_far_from_background(text: [Int], given: Paint, terminal: Terminal) {
   [hue] = hues(text, terminal) else return
   legible = legible_in(given, terminal)
   far = legible.filter(

@@ -119,7 +119,7 @@ test "text keeps its hue if no gray is far enough from its background either" {
     == ["33;42"]
 }
 
-test "where no gray can be read, a gray takes a muted color before a clear one" {
+test "where no gray can be read, a gray takes a muted color before a vivid one" {
   // Solarized's black is too blue to count as a gray, and its white can't be read on its light
   // background.
   solarized_light = Terminal {
