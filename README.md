@@ -159,7 +159,7 @@ The rules about width are proved only of the steps that choose the lines, by the
 - The places chosen for wrapping put every character on one line, in order, except for spaces after a line's end. Splitting a document into characters, and making lines from those places, are only tested.
 
 Only tested:
-- How a color becomes a point in Oklab, which hue it has, and how bold and dim change it. The proofs take those as given, and the tests compare them with a second version in tests/eye.tests.
+- How a color becomes a point in Oklab, which hue it has, and how bold and dim change it. The proofs take those as given, and the tests compare them with a second version in tests/helpers/eye.tests.
 - That a substitute is the nearest color of its hue, or the nearest emphasis, and that a role only loses its background if no text can be read on it.
 - That a distinct role stays as near to its own style as it can, and keeps to the rules on hue and lightness.
 - That fallbacks come in the order above. Roles with different names don't collide if they keep their default markers, unless those could read the same, and nor do four roles on a terminal with bold and underline. Other themes may get a collision that a better search would avoid.

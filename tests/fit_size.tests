@@ -1,7 +1,7 @@
 // Measuring, wrapping, tables and shortening should take time in proportion to their input and
 // output. Each of these runs out of time if it takes the product of two of its sizes.
 import termstyle { Role, Sheet, Span, Terminal, Theme, TooNarrow }
-import ./readme { path, pipe, sheet_for, true_color }
+import ./helpers/example { path, pipe, sheet_for, true_color }
 
 const count = 100_000
 

@@ -1,6 +1,6 @@
 // Tries generated themes on generated terminals, and judges them by what reaches the screen.
 import termstyle { Color, Marker, Role, RolePair, Sheet, Span, Style, Terminal, Theme }
-import ./screen { Cell, Paint, display, text_of }
+import ./helpers/screen { Cell, Paint, display, text_of }
 
 // With few colors and markers, roles often compete.
 type Hue = red | bright_red | cube_red | near_red | white | gray | black | default

@@ -1,6 +1,6 @@
 import termstyle { Role, RoleError, Sheet, Span, Terminal, Theme, TooNarrow }
 import unicode
-import ./readme { path, pipe, sheet_for, skipped, true_color, warning }
+import ./helpers/example { path, pipe, sheet_for, skipped, true_color, warning }
 
 test "markers count where they're shown" {
   expect true_color().measure([skipped()]) == 26

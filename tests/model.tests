@@ -1,6 +1,6 @@
 // Renders generated documents, and checks what a terminal makes of them.
 import termstyle { Color, Role, Sheet, Span, Style, Terminal, Theme }
-import ./screen { Cell, Paint, display, text_of }
+import ./helpers/screen { Cell, Paint, display, text_of }
 
 type Name = a | b | c
 type Node = text(Text) | line_break | role(Name, List<Node>) | link(Text, List<Node>)

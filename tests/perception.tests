@@ -1,40 +1,11 @@
 // Judges the colors that reach the screen by the measures in README.md.
-import random { Rng }
-import termstyle { Color, ColorDepth, Role, RolePair, Sheet, Span, Style, Terminal, Theme, Weight }
-import ./eye { can_read, can_tell_apart, chroma, color_distance, hues, rounding, split }
-import ./screen { Paint, display }
-
-// The paint of an x that's nested in these roles, outermost first.
-pub fn paint_of(names: [Text], sheet: Sheet, terminal: Terminal) -> Paint {
-  var spans: List<Span> = [:text("x")]
-  for name in reverse names { spans = [:role(name, take spans)] }
-
-  display(sheet.render(spans), terminal).first_where(cell => cell.char == 'x')?.paint
-    else panic("the x is lost")
-}
-
-// Every paint that a role has, alone or up to two deep in other roles.
-fn paints_of(name: Str, theme: Theme, sheet: Sheet, terminal: Terminal) -> List<Paint> {
-  var paints: List<Paint> = [paint_of([name], sheet, terminal)]
-  for outer in theme.roles {
-    paints.push_unique(paint_of([outer.name, name], sheet, terminal))
-    for middle in theme.roles {
-      paints.push_unique(paint_of([outer.name, middle.name, name], sheet, terminal))
-    }
-  }
-
-  paints
-}
-
-// Roles named a, b, c and so on, which have no markers.
-pub fn theme_of(styles: [Style], distinct: [Text] = []) -> Theme {
-  var roles = List<Role>()
-  for at, style in styles {
-    roles.push(Role { name: "{Char(u8(0x61 + at))}", style, marker: :off })
-  }
-
-  Theme { roles, distinct: [copy distinct] }
-}
+import random
+import termstyle { ColorDepth, RolePair, Sheet, Style, Terminal, Theme, Weight }
+import ./helpers/draw { any_rgb, any_style, any_terminal }
+import ./helpers/eye { can_read, can_tell_apart, chroma, color_distance, hues, rounding, split }
+import ./helpers/samples { paint_of, paints_of }
+import ./helpers/screen { Paint }
+import ./helpers/themes { theme_of }
 
 fn expect_readable(theme: Theme, terminal: Terminal) {
   sheet = Sheet.new_lossy(theme, terminal)
@@ -59,49 +30,6 @@ fn expect_apart_or_reported(theme: Theme, terminal: Terminal) {
         or paints[i].all(a => paints[j].all(b => can_always_tell_apart(a, b, terminal)))
     }
   }
-}
-
-// Generated numbers are mostly small, and so mostly black. These are spread evenly.
-pub fn any_rgb(edit rng: Rng) -> u32 { u32(rng.below(0x1000000)) }
-
-fn any_color(edit rng: Rng) -> Color? {
-  match rng.below(6) {
-    0 => :palette(u8(rng.below(16)))
-    1 => :palette(u8(rng.below(256)))
-    2 => :rgb(any_rgb(edit rng))
-    3 => :rgb(u32(rng.below(256)) * 0x010101)
-    else => none
-  }
-}
-
-pub fn any_style(edit rng: Rng) -> Style {
-  Style {
-    foreground: any_color(edit rng),
-    background: if rng.below(2) == 0 { any_color(edit rng) } else { none },
-    weight: match rng.below(6) {
-      0 => :bold
-      1 | 2 => :dim
-      else => none
-    },
-    strikethrough: if rng.below(8) == 0 { true } else { none },
-  }
-}
-
-pub fn any_terminal(edit rng: Rng) -> Terminal {
-  var terminal = Terminal {
-    colors: ColorDepth.all[rng.below(5)],
-    bold: rng.below(2) == 0,
-    dim: rng.below(4) > 0,
-    bold_brightens: rng.below(2) == 0,
-  }
-
-  if rng.below(2) == 0 {
-    terminal.foreground = any_rgb(edit rng)
-    terminal.background = any_rgb(edit rng)
-    for edit named in terminal.named_colors { named = any_rgb(edit rng) }
-  }
-
-  terminal
 }
 
 const dimming = Terminal { colors: :ansi256, bold: true, dim: true }

@@ -1,5 +1,5 @@
 import termstyle { RoleError, Span, Terminal, TooNarrow }
-import ./readme { path, pipe, sheet_for, skipped, true_color, warning }
+import ./helpers/example { path, pipe, sheet_for, skipped, true_color, warning }
 
 fn shortened(text: Str, width: Int) -> Text { true_color().shorten([:text(text)], width) }
 

@@ -1,9 +1,10 @@
 // Compares shortening with a slow model, which tries every place to cut and every width.
 import random
 import termstyle { Sheet, Span, Terminal, TooNarrow }
-import ./readme
-import ./screen { display, text_of }
-import ./wrap_model { Model, Node, random_nodes, sheet_for, spans_of, terminals }
+import ./helpers/documents { Node, model_sheet, random_nodes, spans_of, terminals }
+import ./helpers/example
+import ./helpers/line_model { Model }
+import ./helpers/screen { display, text_of }
 
 fn with_spaces(nodes: [Node]) -> List<Node> {
   nodes.map(node => match node {
@@ -35,7 +36,7 @@ fn compare(nodes: [Node], sheet: Sheet, terminal: Terminal) {
 
 test "wordy documents shorten as the model does" {
   at = each(0..terminals.size)
-  sheet = sheet_for(terminals[at])
+  sheet = model_sheet(terminals[at])
   var rng = random.new(at)
   for _ in 0..300 { compare(random_nodes(edit rng, 3), sheet, terminals[at]) }
 }
@@ -46,8 +47,8 @@ type Texts = List<Text> where it.size <= 4 and it.all(text => text.size <= 16)
 // Under `ascii_only` a cell is a column, so this needs none of the package's counting.
 test "any text is cut to the width in plain ASCII" (texts: Texts) {
   terminal = Terminal { ..Terminal.of(:true_color), ascii_only: true }
-  sheet = readme.sheet_for(terminal)
-  spans = texts.map(text => Span.link(text, [readme.path(text), :text("u")]))
+  sheet = example.sheet_for(terminal)
+  spans = texts.map(text => Span.link(text, [example.path(text), :text("u")]))
   whole = display(sheet.render(spans), terminal)
   for width in 3..whole.size {
     line = display(sheet.shorten(spans, width), terminal)

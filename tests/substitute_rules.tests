@@ -1,9 +1,11 @@
 // Draws themes and terminals, and judges each color that's sent against all that could have been.
 import random { Rng }
 import termstyle { Color, Sheet, Style, Terminal }
-import ./eye { Hue, can_surely_read, color_distance, hues, lightness_gap, rounding, split }
-import ./perception { any_rgb, any_style, any_terminal, paint_of, theme_of }
-import ./screen { Paint }
+import ./helpers/draw { any_rgb, any_style, any_terminal }
+import ./helpers/eye { Hue, can_surely_read, color_distance, hues, lightness_gap, rounding, split }
+import ./helpers/samples { paint_of }
+import ./helpers/screen { Paint }
+import ./helpers/themes { theme_of }
 
 const third = 1.0 / 3.0
 

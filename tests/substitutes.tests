@@ -1,6 +1,6 @@
 // Which color stands in for one that the terminal lacks, or that can't be read.
 import termstyle { Sheet, Style, Terminal }
-import ./perception { theme_of }
+import ./helpers/themes { theme_of }
 
 // The codes that start each style's text, such as "1;31".
 fn codes(styles: [Style], terminal: Terminal, are_distinct: Bool = false) -> List<Text> {

@@ -1,5 +1,5 @@
 import termstyle { RoleError, Span, Terminal, TooNarrow }
-import ./readme { path, pipe, sheet_for, true_color }
+import ./helpers/example { path, pipe, sheet_for, true_color }
 
 fn row(texts: [Str]) -> List<List<Span>> { texts.map(text => [Span.text(text)]) }
 

@@ -2,8 +2,9 @@
 // line.
 import random
 import termstyle { Alignment, Sheet, Terminal, TooNarrow }
-import ./screen { Cell, Paint, display }
-import ./wrap_model { Line, Model, Node, random_nodes, sheet_for, spans_of, terminals }
+import ./helpers/documents { Node, model_sheet, random_nodes, spans_of, terminals }
+import ./helpers/line_model { Line, Model }
+import ./helpers/screen { Cell, Paint, display }
 
 fn total(widths: [Int]) -> Int { widths.sum() + 2 * max(widths.size - 1, 0) }
 
@@ -68,12 +69,12 @@ test "generated tables come out as the model's do" (
   choice: u8,
 ) {
   terminal = terminals[choice % terminals.size]
-  compare(rows, alignments, sheet_for(terminal), terminal)
+  compare(rows, alignments, model_sheet(terminal), terminal)
 }
 
 test "wordy tables come out as the model's do" {
   at = each(0..terminals.size)
-  sheet = sheet_for(terminals[at])
+  sheet = model_sheet(terminals[at])
   var rng = random.new(at)
   for _ in 0..150 {
     alignments = List.filled_by(rng.below(5), _ => Alignment.all[rng.below(2)])

@@ -1,5 +1,5 @@
 import termstyle { RoleError, Span, Terminal, TooNarrow }
-import ./readme { path, pipe, sheet_for, skipped, true_color, warning }
+import ./helpers/example { path, pipe, sheet_for, skipped, true_color, warning }
 
 fn wrapped(text: Str, width: Int) -> List<Text> { pipe().wrap([:text(text)], width) }
 

@@ -1,0 +1,25 @@
+// What a role's text comes out as.
+import termstyle { Sheet, Span, Terminal, Theme }
+import ./screen { Paint, display }
+
+// The paint of an x that's nested in these roles, outermost first.
+pub fn paint_of(names: [Text], sheet: Sheet, terminal: Terminal) -> Paint {
+  var spans: List<Span> = [:text("x")]
+  for name in reverse names { spans = [:role(name, take spans)] }
+
+  display(sheet.render(spans), terminal).first_where(cell => cell.char == 'x')?.paint
+    else panic("the x is lost")
+}
+
+// Every paint that a role has, alone or up to two deep in other roles.
+pub fn paints_of(name: Str, theme: Theme, sheet: Sheet, terminal: Terminal) -> List<Paint> {
+  var paints: List<Paint> = [paint_of([name], sheet, terminal)]
+  for outer in theme.roles {
+    paints.push_unique(paint_of([outer.name, name], sheet, terminal))
+    for middle in theme.roles {
+      paints.push_unique(paint_of([outer.name, middle.name, name], sheet, terminal))
+    }
+  }
+
+  paints
+}
