@@ -1,17 +1,6 @@
-import termstyle { Collision, Role, RolePair, Sheet, Span, Style, Terminal, Theme }
-
-// A theme whose roles are named a, b, c and so on, are all distinct, and have no markers.
-fn all_distinct(styles: [Style]) -> Theme {
-  var roles = List<Role>()
-  for at, style in styles {
-    roles.push(Role { name: "{Char(u8(0x61 + at))}", style, marker: :off })
-  }
-
-  Theme { roles, distinct: [roles.map(role => role.name)] }
-}
-
-// Renders with `^` in place of each escape character.
-fn render(sheet: Sheet, spans: [Span]) -> Text { sheet.render(spans).replace("\u{1b}", "^") }
+import termstyle { Collision, Role, RolePair, Sheet, Style, Terminal, Theme }
+import ./helpers/samples { codes, with_carets }
+import ./helpers/themes { all_distinct }
 
 const red = Style { foreground: termstyle.red }
 const green = Style { foreground: termstyle.green }
@@ -44,60 +33,53 @@ test "a role in a bold heading doesn't turn into its bold rival" {
   var theme = all_distinct([red, Style { ..red, weight: :bold }, green])
   theme.roles.push(Role { name: "heading", style: bold })
   sheet = Sheet.new(theme, Terminal.of(:ansi16))
-  expect render(sheet, [:role("heading", [:role("a", [:text("a")])])]) == "^[31ma^[0m"
-  expect render(sheet, [:role("heading", [:role("c", [:text("c")])])]) == "^[1;32mc^[0m"
-}
-
-// Each role's name in that role, without the resets in between.
-fn samples(styles: [Style], terminal: Terminal) -> Text {
-  theme = all_distinct(styles)
-  sheet = Sheet.new(theme, terminal)
-  theme.roles
-    .map(role => render(sheet, [:role(role.name, [:text(role.name)])]).replace("^[0m", ""))
-    .join(" ")
+  expect with_carets(sheet.render([:role("heading", [:role("a", [:text("a")])])])) == "^[31ma^[0m"
+  expect with_carets(sheet.render([:role("heading", [:role("c", [:text("c")])])])) == "^[1;32mc^[0m"
 }
 
 test "roles with the same color fall back on bold and underline" {
-  expect samples([red, red, red, red], Terminal.of(:ansi16))
-    == "^[31ma ^[1;31mb ^[4;31mc ^[1;4;31md"
-  expect samples([red, red], Terminal { colors: :ansi8, underline: true }) == "^[31ma ^[4;31mb"
+  expect codes(all_distinct([red, red, red, red]), Terminal.of(:ansi16))
+    == ["31", "1;31", "4;31", "1;4;31"]
+  expect codes(all_distinct([red, red]), Terminal { colors: :ansi8, underline: true })
+    == ["31", "4;31"]
 }
 
 test "a fallback may add emphasis that the role turned off" {
-  expect samples([red, Style { ..red, weight: :normal }], Terminal.of(:ansi16)) == "^[31ma ^[1;31mb"
+  expect codes(all_distinct([red, Style { ..red, weight: :normal }]), Terminal.of(:ansi16))
+    == ["31", "1;31"]
 }
 
 test "colors that are too close to tell apart collide, even where both can be shown" {
   reds = [Style { foreground: :rgb(0xff0000) }, Style { foreground: :rgb(0xfe0000) }]
-  expect samples(reds, Terminal.of(:true_color)) == "^[38;2;255;0;0ma ^[1;38;2;254;0;0mb"
+  expect codes(all_distinct(reds), Terminal.of(:true_color)) == ["38;2;255;0;0", "1;38;2;254;0;0"]
 }
 
 test "a color of the same hue that's nearly as close is tried before emphasis" {
   scarlet = Style { foreground: :rgb(0xe40000) }
-  expect samples([scarlet], Terminal.of(:ansi16)) == "^[31ma"
-  expect samples([red, scarlet], Terminal.of(:ansi16)) == "^[31ma ^[91mb"
+  expect codes(all_distinct([scarlet]), Terminal.of(:ansi16)) == ["31"]
+  expect codes(all_distinct([red, scarlet]), Terminal.of(:ansi16)) == ["31", "91"]
 
   crimson = Style { foreground: :rgb(0xd80000) }
-  expect samples([red, crimson], Terminal.of(:ansi16)) == "^[31ma ^[1;31mb"
+  expect codes(all_distinct([red, crimson]), Terminal.of(:ansi16)) == ["31", "1;31"]
 }
 
 test "a color of another hue isn't, however close" {
   orange = Style { foreground: :rgb(each(0xff8c00, 0xff9900)) }
-  expect samples([orange], Terminal.of(:ansi16)) == "^[33ma"
-  expect samples([Style { foreground: termstyle.yellow }, orange], Terminal.of(:ansi16))
-    == "^[33ma ^[1;33mb"
+  expect codes(all_distinct([orange]), Terminal.of(:ansi16)) == ["33"]
+  expect codes(all_distinct([Style { foreground: termstyle.yellow }, orange]), Terminal.of(:ansi16))
+    == ["33", "1;33"]
 }
 
 test "a fallback doesn't take a later role's own style" {
-  expect samples([red, red, Style { ..red, weight: :bold }], Terminal.of(:ansi16))
-    == "^[31ma ^[4;31mb ^[1;31mc"
+  expect codes(all_distinct([red, red, Style { ..red, weight: :bold }]), Terminal.of(:ansi16))
+    == ["31", "4;31", "1;31"]
 }
 
 test "without colors, colored roles still stand out from ordinary text, and gray ones don't" {
   gray = Style { foreground: :palette(8) }
-  expect samples([gray, red, green], Terminal.of(:no_color)) == "a ^[1mb ^[4mc"
+  expect codes(all_distinct([gray, red, green]), Terminal.of(:no_color)) == ["", "1", "4"]
 }
 
 test "emphasis is taken away once there's none left to add" {
-  expect samples([bold, bold, bold], Terminal.of(:no_color)) == "^[1ma ^[1;4mb ^[4mc"
+  expect codes(all_distinct([bold, bold, bold]), Terminal.of(:no_color)) == ["1", "1;4", "4"]
 }

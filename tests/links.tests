@@ -1,11 +1,12 @@
 import termstyle { Role, Sheet, Span, Style, Terminal, Theme }
+import ./helpers/samples { with_carets }
 
 const theme = Theme { roles: [Role { name: "strong", style: Style { weight: :bold } }] }
 
 // Renders with `«url»` in place of each OSC 8 sequence.
 fn linked(spans: [Span]) -> Text {
   output = Sheet.new(theme, Terminal { bold: true, links: true }).render(spans)
-  output.replace("\u{1b}]8;;", "«").replace("\u{1b}\\", "»").replace("\u{1b}", "^")
+  with_carets(output.replace("\u{1b}]8;;", "«").replace("\u{1b}\\", "»"))
 }
 
 fn unlinked(spans: [Span]) -> Text { Sheet.new(theme, Terminal {}).render(spans) }

@@ -1,52 +1,41 @@
 import termstyle { Marker, Role, RolePair, Sheet, Span, Style, Terminal, Theme }
+import ./helpers/samples { samples }
+import ./helpers/themes { all_distinct, with_markers }
 
 const red = Style { foreground: termstyle.red }
 
-// Distinct red roles named a, b, c and so on.
-fn theme_of(markers: [Marker]) -> Theme {
-  var roles = List<Role>()
-  for at, marker in markers {
-    roles.push(Role { name: "{Char(u8(0x61 + at))}", style: red, marker })
-  }
-
-  Theme { roles, distinct: [roles.map(role => role.name)] }
-}
-
-// An x in each role, with `^` in place of each escape character.
-fn samples(markers: [Marker], terminal: Terminal) -> Text {
-  theme = theme_of(markers)
-  sheet = Sheet.new(theme, terminal)
-  theme.roles
-    .map(role => sheet.render([:role(role.name, [:text("x")])]).replace("\u{1b}", "^"))
-    .join(" ")
+fn reds_with(markers: [Marker]) -> Theme {
+  with_markers(all_distinct(List.filled(markers.size, red)), markers)
 }
 
 fn collides(a: Marker, b: Marker) -> Bool {
-  not Sheet.new_lossy(theme_of([a, b]), Terminal {}).collisions.is_empty()
+  not Sheet.new_lossy(reds_with([a, b]), Terminal {}).collisions.is_empty()
 }
 
 test "markers appear only when the styles have run out" {
   markers: List<Marker> = [:name, :around("*", "*")]
-  expect samples(markers, Terminal { bold: true, underline: true }) == "^[1mx^[0m ^[4mx^[0m"
-  expect samples(markers, Terminal { bold: true }) == "^[1mx^[0m *x*"
-  expect samples(markers, Terminal {}) == "[a: x] *x*"
+  expect samples(reds_with(markers), Terminal { bold: true, underline: true })
+    == ["^[1mx^[0m", "^[4mx^[0m"]
+  expect samples(reds_with(markers), Terminal { bold: true }) == ["^[1mx^[0m", "*x*"]
+  expect samples(reds_with(markers), Terminal {}) == ["[a: x]", "*x*"]
 }
 
 test "roles that have to share a color are both marked" {
-  expect samples([:name, :name], Terminal { colors: :ansi8 }) == "^[31m[a: x]^[0m ^[31m[b: x]^[0m"
+  expect samples(reds_with([:name, :name]), Terminal { colors: :ansi8 })
+    == ["^[31m[a: x]^[0m", "^[31m[b: x]^[0m"]
 }
 
 test "a role without a marker chooses first" {
-  expect samples([:name, :off], Terminal { bold: true }) == "[a: x] ^[1mx^[0m"
+  expect samples(reds_with([:name, :off]), Terminal { bold: true }) == ["[a: x]", "^[1mx^[0m"]
 }
 
 test "markers nest" {
   spans: List<Span> = [:role("a", [:text("x "), :role("b", [:text("y")]), :text(" z")])]
-  expect Sheet.new(theme_of([:name, :name]), Terminal {}).render(spans) == "[a: x [b: y] z]"
+  expect Sheet.new(reds_with([:name, :name]), Terminal {}).render(spans) == "[a: x [b: y] z]"
 }
 
 test "a role that isn't distinct is never marked" {
-  theme = Theme { ..theme_of([:name, :name]), distinct: [] }
+  theme = Theme { ..reds_with([:name, :name]), distinct: [] }
   expect Sheet.new(theme, Terminal {}).render([:role("a", [:text("x")])]) == "x"
 }
 
@@ -72,8 +61,8 @@ test "a marker collides with one that it could be the inner part of" {
 
 test "a role shares its style with one whose marker can't run into its own" {
   markers: List<Marker> = [:around("*", "*"), :name, :around("**", "**")]
-  expect samples(markers, Terminal { colors: :ansi8, bold: true })
-    == "^[31mx^[0m ^[1;31m[b: x]^[0m ^[1;31m**x**^[0m"
+  expect samples(reds_with(markers), Terminal { colors: :ansi8, bold: true })
+    == ["^[31mx^[0m", "^[1;31m[b: x]^[0m", "^[1;31m**x**^[0m"]
 }
 
 // What an x comes out as in this role, alone or up to two deep in the theme's roles.
@@ -106,7 +95,7 @@ test "two roles collide exactly if some nesting makes their markers read the sam
     ]
   }
 
-  var theme = theme_of(markers)
+  var theme = reds_with(markers)
   theme.distinct = [["a", "b"], theme.roles[2..].map(role => role.name)]
   sheet = Sheet.new_lossy(theme, Terminal {})
   in_a = nested_texts("a", theme, sheet)
@@ -116,14 +105,14 @@ test "two roles collide exactly if some nesting makes their markers read the sam
 
 test "a marker has to be visible on both sides" {
   blank = each("", " ", "\u{200b}", "\u{3000}")
-  expect Sheet.new(theme_of([:around(blank, "*")]), Terminal {}) fails :blank_marker("a")
-  expect Sheet.new(theme_of([:around("*", blank)]), Terminal {}) fails :blank_marker("a")
+  expect Sheet.new(reds_with([:around(blank, "*")]), Terminal {}) fails :blank_marker("a")
+  expect Sheet.new(reds_with([:around("*", blank)]), Terminal {}) fails :blank_marker("a")
 }
 
 test "an empty braille cell, a format character or a bare accent isn't a visible marker" {
   blank = each("\u{2800}", "\u{fff9}", "\u{301}")
-  expect Sheet.new(theme_of([:around(blank, "*")]), Terminal {}) fails :blank_marker("a")
-  expect Sheet.new(theme_of([:around("*", blank)]), Terminal {}) fails :blank_marker("a")
+  expect Sheet.new(reds_with([:around(blank, "*")]), Terminal {}) fails :blank_marker("a")
+  expect Sheet.new(reds_with([:around("*", blank)]), Terminal {}) fails :blank_marker("a")
 }
 
 test "a character that can't be seen doesn't tell two markers apart" {
@@ -133,8 +122,8 @@ test "a character that can't be seen doesn't tell two markers apart" {
 }
 
 test "a marker can't control the terminal" {
-  expect samples([:around("\u{1b}[1m", "»"), :name], Terminal { ascii_only: true })
-    == `\x1b[1mx\u{00bb} [b: x]`
+  expect samples(reds_with([:around("\u{1b}[1m", "»"), :name]), Terminal { ascii_only: true })
+    == [`\x1b[1mx\u{00bb}`, "[b: x]"]
 }
 
 test "a distinct role that would have caught the eye is marked if it can't" {

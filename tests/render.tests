@@ -1,4 +1,5 @@
 import termstyle { Role, Sheet, Span, Style, Terminal, Theme }
+import ./helpers/samples { with_carets }
 
 const theme = Theme {
   roles: [
@@ -7,9 +8,8 @@ const theme = Theme {
   ],
 }
 
-// Renders with `^` in place of each escape character.
 fn render(spans: [Span], terminal: Terminal = Terminal.of(:ansi16)) -> Text {
-  Sheet.new(theme, terminal).render(spans).replace("\u{1b}", "^")
+  with_carets(Sheet.new(theme, terminal).render(spans))
 }
 
 test "a nested role inherits from the outer one, which then resumes" {
@@ -28,7 +28,7 @@ test "a nested role inherits from the outer one, which then resumes" {
 fn nested(outer: Style, inner: Style, terminal: Terminal) -> Text {
   roles: List<Role> = [Role { name: "outer", style: outer }, Role { name: "inner", style: inner }]
   spans: List<Span> = [:role("outer", [:role("inner", [:text("x")])])]
-  Sheet.new(Theme { roles }, terminal).render(spans).replace("\u{1b}", "^")
+  with_carets(Sheet.new(Theme { roles }, terminal).render(spans))
 }
 
 test "a weight that the terminal lacks doesn't give way to its opposite" {
