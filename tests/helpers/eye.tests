@@ -1,6 +1,6 @@
 // The measures in README.md, worked out in floats from the published formulas for sRGB and Oklab.
 // It shares no code with the package.
-import termstyle { Terminal }
+import termstyle { Color, Terminal }
 import ./screen { Paint }
 
 // The package rounds each coordinate to a thousandth, and again when it fades one.
@@ -76,17 +76,10 @@ fn distance(a: [F64; 3], b: [F64; 3]) -> F64 {
   ((a[0] - b[0]).powi(2) + (a[1] - b[1]).powi(2) + (a[2] - b[2]).powi(2)).sqrt()
 }
 
-fn paper(paint: Paint, terminal: Terminal) -> [F64; 3] {
-  oklab(channels(paint.background, terminal.background, terminal))
-}
+fn paper(paint: Paint, terminal: Terminal) -> [F64; 3] { oklab(paper_channels(paint, terminal)) }
 
 fn ink(paint: Paint, terminal: Terminal) -> [F64; 3] {
-  color: List<Int> = match paint.foreground {
-    [n] if n < 8 and paint.bold and terminal.bold_brightens => [n + 8]
-    else => paint.foreground
-  }
-
-  full = oklab(channels(color, terminal.foreground, terminal))
+  full = oklab(ink_channels(paint, terminal))
   if not paint.dim { return full }
   behind = paper(paint, terminal)
   [
@@ -96,6 +89,20 @@ fn ink(paint: Paint, terminal: Terminal) -> [F64; 3] {
   ]
 }
 
+pub fn paper_channels(paint: Paint, terminal: Terminal) -> List<Int> {
+  channels(paint.background, terminal.background, terminal)
+}
+
+// The text's red, green and blue, once bold has brightened it and before dim fades it.
+pub fn ink_channels(paint: Paint, terminal: Terminal) -> List<Int> {
+  color: List<Int> = match paint.foreground {
+    [n] if n < 8 and paint.bold and terminal.bold_brightens => [n + 8]
+    else => paint.foreground
+  }
+
+  channels(color, terminal.foreground, terminal)
+}
+
 fn channels(color: [Int], default: Int, terminal: Terminal) -> List<Int> {
   match color {
     [] => split(default)
@@ -103,6 +110,15 @@ fn channels(color: [Int], default: Int, terminal: Terminal) -> List<Int> {
     [n] if n >= 232 => List.filled(3, 8 + 10 * (n - 232))
     [n] => [(n - 16) / 36, (n - 16) / 6 % 6, (n - 16) % 6].map(cube_level)
     else => copy color
+  }
+}
+
+// A color as a Paint holds it.
+pub fn as_sent(color: Color) -> List<Int> {
+  match color {
+    :default => []
+    :palette(index) => [Int(index)]
+    :rgb(rgb) => split(rgb)
   }
 }
 

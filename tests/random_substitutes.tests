@@ -1,8 +1,11 @@
 // Draws themes and terminals, and judges each color that's sent against all that could have been.
+// The examples are in substitutes.tests.
 import random { Rng }
-import termstyle { Color, Sheet, Style, Terminal }
+import termstyle { Sheet, Style, Terminal }
 import ./helpers/draw { any_rgb, any_style, any_terminal }
-import ./helpers/eye { Hue, can_surely_read, color_distance, hues, lightness_gap, rounding, split }
+import ./helpers/eye {
+  Hue, as_sent, can_surely_read, color_distance, hues, lightness_gap, rounding, split,
+}
 import ./helpers/samples { paint_of }
 import ./helpers/screen { Paint }
 import ./helpers/themes { theme_of }
@@ -22,14 +25,6 @@ fn any_color_terminal(edit rng: Rng) -> Terminal {
   }
 
   terminal
-}
-
-fn as_sent(color: Color?) -> List<Int> {
-  match color else :default {
-    :default => []
-    :palette(index) => [Int(index)]
-    :rgb(rgb) => split(rgb)
-  }
 }
 
 // The colors that may be substitutes.
@@ -56,7 +51,8 @@ fn expect_same_hue(wanted: [Int], given: [Int], choices: [List<Int>], terminal: 
 }
 
 fn expect_faithful(style: Style, given: Paint, terminal: Terminal) {
-  (text, behind) = (as_sent(style.foreground), as_sent(style.background))
+  (text, behind) =
+    (as_sent(style.foreground else :default), as_sent(style.background else :default))
   if given.foreground == text and given.background == behind { return }
 
   if given.background != behind {

@@ -1,6 +1,8 @@
-// Renders generated documents, and checks what a terminal makes of them.
-import termstyle { Color, Role, Sheet, Span, Style, Terminal, Theme }
+// Renders generated documents, and compares what a terminal makes of them with a slow model.
+import termstyle { Color, Sheet, Span, Style, Terminal }
+import ./helpers/eye { as_sent }
 import ./helpers/screen { Cell, Paint, display, text_of }
+import ./helpers/themes { theme_of, with_markers }
 
 type Name = a | b | c
 type Node = text(Text) | line_break | role(Name, List<Node>) | link(Text, List<Node>)
@@ -14,8 +16,9 @@ fn spans_of(nodes: [Node]) -> List<Span> {
   })
 }
 
-fn theme_of(styles: [Style; 3]) -> Theme {
-  Theme { roles: Name.all.map(name => Role { name: name.name, style: styles[Int(name)] }) }
+// The roles keep their default markers, which mustn't show, since none of them is distinct.
+fn sheet_of(styles: [Style; 3], terminal: Terminal) -> Sheet {
+  Sheet.new(with_markers(theme_of(styles), [:name, :name, :name]), terminal)
 }
 
 test "any terminal gets only what it declares and needs, and ends in its default style" (
@@ -31,7 +34,7 @@ test "any terminal gets only what it declares and needs, and ends in its default
     }
   }
 
-  cells = display(Sheet.new(theme_of(styles), terminal).render(spans_of(all)), terminal)
+  cells = display(sheet_of(styles, terminal).render(spans_of(all)), terminal)
   expect text_of(cells).ends_with("xy".repeat(9))
 }
 
@@ -62,14 +65,6 @@ fn readable(style: Style) -> Style {
   }
 }
 
-fn numbers(color: Color) -> List<Int> {
-  match color {
-    :default => []
-    :palette(index) => [index]
-    :rgb(rgb) => [rgb / 65536, rgb / 256 % 256, rgb % 256]
-  }
-}
-
 // A simpler document, whose text needs no escapes and whose links have labels.
 type Piece = letter | line_break | role(Name, List<Piece>) | link(Name, List<Piece>)
 
@@ -93,8 +88,8 @@ fn model(nodes: [Node], styles: [Style; 3], paint: Paint, link: Str) -> List<Cel
 
 fn painted(outer: Paint, style: Style) -> Paint {
   var paint = outer
-  if style.foreground is some(color) { paint.foreground = numbers(color) }
-  if style.background is some(color) { paint.background = numbers(color) }
+  if style.foreground is some(color) { paint.foreground = as_sent(color) }
+  if style.background is some(color) { paint.background = as_sent(color) }
   if style.weight is some(weight) {
     paint.bold = weight == :bold
     paint.dim = weight == :dim
@@ -112,6 +107,6 @@ test "a capable terminal shows each character as the theme asks" (
 ) {
   styles = [readable(wanted[0]), readable(wanted[1]), readable(wanted[2])]
   nodes = nodes_of(pieces)
-  output = Sheet.new(theme_of(styles), capable).render(spans_of(nodes))
+  output = sheet_of(styles, capable).render(spans_of(nodes))
   expect display(output, capable) == model(nodes, styles, Paint {}, "")
 }
