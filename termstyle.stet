@@ -7,8 +7,8 @@
 pub module
 
 import ./core/abilities
-import ./core/flow
 import ./core/grid
+import ./core/line
 import ./core/marker
 import ./core/shade
 import ./core/sheet
@@ -34,7 +34,7 @@ pub type Alignment = grid.Alignment
 pub type RoleError = theme.RoleError
 pub type Collision = sheet.Collision
 pub type RolePair = theme.RolePair
-pub type TooNarrow = flow.TooNarrow
+pub type TooNarrow = line.TooNarrow
 
 // The named colors. Their bright versions are `:palette(8)` to `:palette(15)`, in the same order.
 pub const black: Color = :palette(0)

@@ -1,9 +1,11 @@
 // Lays out rows of cells as the lines of a table.
 import ./abilities { Terminal }
 import ./columns { Column, fit_columns }
-import ./flow { Flow, Line, TooNarrow, are_printable, is_printable }
+import ./flow { Flow }
+import ./line { Line, TooNarrow, are_printable, is_printable }
 import ./piece { Piece }
 import ./style { Look }
+import ./wrapping { wrap }
 
 pub type Alignment = left | right
 
@@ -81,7 +83,7 @@ fn lay_out_row(row: [Flow], widths: [Int], alignments: [Alignment]) -> List<Line
     invariant column <= widths.size and left == widths[..column].sum() + gap * column
 
     is_right = alignments.get(column) is some(:right)
-    for at, part in cell.wrap(widths[column]) {
+    for at, part in wrap(cell, widths[column]) {
       invariant every i, line in lines {
         line.width <= if i < at { left + widths[column] } else { left }
       }

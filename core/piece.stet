@@ -45,6 +45,10 @@ pub spec fn all_suit(pieces: [Piece], terminal: Terminal) -> Bool {
   every piece in pieces { piece.suits(terminal) }
 }
 
+pub spec fn is_unbroken(pieces: [Piece]) -> Bool {
+  every piece in pieces { piece.content is not :line_break }
+}
+
 // The cells that the pieces fill.
 pub spec fn filled(pieces: [Piece], terminal: Terminal) -> [Cell] {
   pieces.flat_map(piece => piece.cells(terminal))

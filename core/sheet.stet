@@ -2,16 +2,19 @@
 import ./abilities { Terminal }
 import ./assignment { Assignment, all_allowed, all_usable, assign }
 import ./commands { is_harmless }
-import ./flow { Flow, Line, TooNarrow, is_cut_short, is_printable }
+import ./flow { Flow }
 import ./grid { Alignment, lay_out_table }
 import ./layout { lay_out }
+import ./line { Line, TooNarrow, is_printable }
 import ./piece { filled, write }
 import ./safe_text { is_control }
 import ./screen { Screen }
+import ./shortening { is_cut_short, shorten }
 import ./span { Breaks, Span, are_known, are_legible, cells_of, nothing_vanishes }
 import ./style { Look }
 import ./substitute { nearest_style }
 import ./theme { RoleError, RolePair, Theme, quoted }
+import ./wrapping { wrap }
 
 pub type Sheet {
   terminal: Terminal,
@@ -136,7 +139,7 @@ pub fn Sheet.wrap(self, spans: [Span], width: Int) -> List<Text> fails RoleError
 
   claim (fails RoleError) == not are_known(spans, @assignment)
 
-  @flow(spans).wrap(width).map(line => @write_line(line))
+  wrap(@flow(spans), width).map(line => @write_line(line))
 }
 
 // Returns the lines of a table of at most `width` columns. Each row is a list of cells, and each
@@ -172,7 +175,7 @@ pub fn Sheet.shorten(self, spans: [Span], width: Int) -> Text fails RoleError | 
     shown == whole or is_cut_short(shown, whole, @terminal)
   }
 
-  @write_line(@flow(spans, :as_spaces).shorten(width, @terminal))
+  @write_line(shorten(@flow(spans, :as_spaces), width, @terminal))
 }
 
 fn Sheet.flow(self, spans: [Span], breaks: Breaks = :kept) -> Flow fails RoleError {
