@@ -10,6 +10,8 @@ import ./piece { Piece, filled, is_unbroken }
 import ./safe_text { made_safe, never_shrinks, splits }
 import ./screen { Cell, painted }
 
+part proofs/shortening
+
 // Returns the whole flow if it fits, or else as much of its start as fits before an ellipsis.
 pub fn shorten(flow: Flow, width: Int, terminal: Terminal) -> Line fails TooNarrow {
   from flow
@@ -70,31 +72,6 @@ fn text_of(flow: Flow, character: Character) -> Str {
   flow.pieces[character.piece].text()[character.start..character.end]
 }
 
-spec fn cells_before(flow: Flow, character: Character, terminal: Terminal) -> [Cell] {
-  piece = flow.pieces[character.piece]
-  filled(flow.pieces[..character.piece], terminal)
-    + Piece { ..piece, content: :text(piece.text()[..character.start]) }.cells(terminal)
-}
-
-// The whole has the cells before a character, and then one in the look and link of its piece.
-proof fn goes_on(flow: Flow, character: Character, terminal: Terminal) {
-  require starts_in(character, flow.pieces) and is_unbroken(flow.pieces)
-  require flow.pieces[character.piece].text().is_boundary(character.start)
-
-  spec piece = flow.pieces[character.piece]
-  spec (before, whole) = (cells_before(flow, character, terminal), flow.cells(terminal))
-  claim before.size < whole.size and whole[..before.size] == before
-  claim whole[before.size].look == piece.look and whole[before.size].link == link_text(piece.link)
-
-  (front, back) = (piece.text()[..character.start], piece.text()[character.start..])
-  splits(piece.text(), front, back, terminal.ascii_only)
-  never_shrinks(back, terminal.ascii_only)
-  prove whole
-    == filled(flow.pieces[..character.piece], terminal)
-      + piece.cells(terminal)
-      + filled(flow.pieces[character.piece + 1..], terminal)
-}
-
 // All that comes before the character, and then the ending in its look, link and markers.
 fn end_at(flow: Flow, character: Character, take ending: Str) -> List<Piece> {
   proved require starts_in(character, flow.pieces) and is_unbroken(flow.pieces)
@@ -110,29 +87,15 @@ fn end_at(flow: Flow, character: Character, take ending: Str) -> List<Piece> {
       flow.cells(terminal),
       made_safe(old ending, terminal.ascii_only),
     )
+  } by {
+    ending_takes_its_place(flow, character, old ending, result, terminal)
   }
 
   piece = flow.pieces[character.piece]
   var line = copy flow.pieces[..character.piece], markers = OpenMarkers {}
   line.push(Piece { ..piece, content: :text(piece.text()[..character.start]) })
   line.push(Piece { ..piece, content: :text(ending) })
-  spec shown = line
   markers.advance(flow.pieces, character.piece)
   markers.close(edit line, flow.pieces)
-  prove every terminal: Terminal {
-    ends_at(
-      cells_before(flow, character, terminal).size,
-      filled(line, terminal),
-      flow.cells(terminal),
-      made_safe(ending, terminal.ascii_only),
-    )
-  } by {
-    goes_on(flow, character, terminal)
-    prove filled(shown, terminal)
-      == cells_before(flow, character, terminal)
-        + Piece { ..piece, content: :text(ending) }.cells(terminal)
-    prove filled(line, terminal) == filled(shown, terminal) + filled(line[shown.size..], terminal)
-  }
-
   line
 }
