@@ -6,7 +6,7 @@ import ./piece { Piece, all_suit, filled, is_unbroken }
 import ./screen { Cell }
 
 pub type Flow { pub readonly pieces: List<Piece>, pub readonly paragraphs: List<List<Character>> }
-  claim if @paragraphs.size == 1 { is_unbroken(@pieces) }
+  claim (@paragraphs.size == 1) == is_unbroken(@pieces)
   claim every paragraph in @paragraphs {
     every character in paragraph { starts_in(character, @pieces) }
   }
@@ -29,7 +29,7 @@ pub fn Flow.new(take pieces: List<Piece>, terminal: Terminal) -> Flow {
 fn paragraphs_of(pieces: [Piece], ascii_only: Bool) -> List<List<Character>> {
   proved require every piece in pieces { not piece.text().is_empty() }
 
-  claim if result.size == 1 { is_unbroken(pieces) }
+  claim (result.size == 1) == is_unbroken(pieces)
   claim every paragraph in result {
     every character in paragraph { starts_in(character, pieces) }
   }

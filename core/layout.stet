@@ -4,7 +4,7 @@ import ./address { Address, Addresses, encoded }
 import ./assignment { Assignment, all_usable }
 import ./commands { link_text }
 import ./marker { Brackets }
-import ./piece { Content, Piece, all_suit, filled, read_as }
+import ./piece { Content, Piece, all_suit, filled, is_unbroken, read_as }
 import ./safe_text { made_safe, never_shrinks, printable_ascii_is_safe }
 import ./screen { Cell, painted, text_of }
 import ./span { Breaks, Span, after_label, are_known, cells_of, is_known, span_cells }
@@ -96,6 +96,7 @@ pub fn lay_out(
   proved require all_usable(assignment.styles, terminal)
 
   claim if succeeds { all_show(result, terminal) }
+  claim if succeeds and breaks is :as_spaces { is_unbroken(result) }
   claim if succeeds {
     filled(result, terminal) == cells_of(spans, Look {}, [], breaks, assignment, terminal)
   }
@@ -107,6 +108,7 @@ pub fn lay_out(
   while open.pop() is some(frame) {
     invariant every each in open { each.suits(terminal) }
     invariant all_show(pieces, terminal)
+    invariant if breaks is :as_spaces { is_unbroken(pieces) }
     invariant every each in open { each.has_started(pieces, terminal) }
     invariant finished(open, filled(pieces, terminal), breaks, assignment, terminal)
       == cells_of(spans, Look {}, [], breaks, assignment, terminal)
@@ -142,6 +144,7 @@ fn start(
   proved require all_usable(assignment.styles, terminal)
 
   claim extends(pieces, old pieces) and all_show(pieces, terminal)
+  claim if breaks is :as_spaces and is_unbroken(old pieces) { is_unbroken(pieces) }
   claim if succeeds and result is some(inner) {
     inner.suits(terminal) and inner.has_started(pieces, terminal)
   }
@@ -207,6 +210,7 @@ fn close(edit pieces: List<Piece>, take frame: Frame, terminal: Terminal) {
   proved require frame.has_started(pieces, terminal)
 
   claim extends(pieces, old pieces) and all_show(pieces, terminal)
+  claim if is_unbroken(old pieces) { is_unbroken(pieces) }
   claim filled(pieces, terminal) == frame.closed(filled(old pieces, terminal), terminal)
 
   match frame.ending {

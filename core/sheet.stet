@@ -181,6 +181,7 @@ pub fn Sheet.shorten(self, spans: [Span], width: Int) -> Text fails RoleError | 
 fn Sheet.flow(self, spans: [Span], breaks: Breaks = :kept) -> Flow fails RoleError {
   claim succeeds == are_known(spans, @assignment)
   claim if succeeds { result.suits(@terminal) }
+  claim if succeeds and breaks is :as_spaces { result.paragraphs.size == 1 }
   claim if succeeds {
     result.cells(@terminal) == cells_of(spans, Look {}, [], breaks, @assignment, @terminal)
   }

@@ -12,9 +12,11 @@ import ./screen { Cell, painted }
 
 part proofs/shortening
 
-// Returns the whole flow if it fits, or else as much of its start as fits before an ellipsis.
+// Returns the whole flow if it fits, or else as much of its start as fits before an ellipsis. The
+// flow can't have a line break, so lay it out with those as spaces.
 pub fn shorten(flow: Flow, width: Int, terminal: Terminal) -> Line fails TooNarrow {
   from flow
+  proved require flow.paragraphs.size == 1
 
   claim if succeeds { result.width <= width }
   claim if flow.full_width() <= width {
@@ -26,7 +28,7 @@ pub fn shorten(flow: Flow, width: Int, terminal: Terminal) -> Line fails TooNarr
   claim if fails TooNarrow { needed } { width < needed <= flow.full_width() }
   claim if succeeds and flow.suits(terminal) { is_printable(result.pieces, terminal) }
 
-  [characters] = flow.paragraphs else panic("line breaks are laid out as spaces for shortening")
+  characters = flow.paragraphs[0]
   full = width_of(characters)
   if full <= width { return Line { pieces: flow.pieces, width: full } }
 
