@@ -3,8 +3,9 @@ import ./abilities { Terminal }
 import ./distinction { always_differ, look_different, pin_difference }
 import ./fallback { alternatives }
 import ./marker { Brackets, markers_differ }
+import ./reservation { Reservations }
 import ./style { Look, Style }
-import ./substitute { is_usable, nearest_style, passes_over_nearer }
+import ./substitute { is_usable, nearest_style }
 import ./surroundings { Surroundings }
 import ./theme { Role, RolePair, Theme }
 
@@ -46,9 +47,8 @@ pub fn assign(theme: Theme, terminal: Terminal) -> Assignment {
   }
 
   var offered = offered_markers(theme, terminal)
-  usable_roles = theme.roles.filter(role => is_usable(role.style, terminal))
-  usable = Map.of(usable_roles, role => (role.name, role.style.alone()))
-  requests = theme.roles.map(role => Request.new(role, theme, usable, terminal))
+  reservations = Reservations.of(theme, terminal)
+  requests = theme.roles.map(role => Request.new(role, theme, reservations, terminal))
   var styles = choose_styles(requests, offered, terminal)
   spec chosen = styles
 
@@ -201,8 +201,12 @@ fn place(
   }
 }
 
-// `usable` has the looks of the roles that need no substitute.
-fn Request.new(role: Role, theme: Theme, usable: Map<Text, Look>, terminal: Terminal) -> Request {
+fn Request.new(
+  role: Role,
+  theme: Theme,
+  reservations: Reservations,
+  terminal: Terminal,
+) -> Request {
   from role
 
   claim result.role.name == role.name and is_usable(result.nearest, terminal)
@@ -212,14 +216,7 @@ fn Request.new(role: Role, theme: Theme, usable: Map<Text, Look>, terminal: Term
   rivals = theme.rivals_of(role.name)
   must_stand_out = not rivals.is_empty() and catches_the_eye(role.style.alone(), terminal)
   nearest = nearest_style(role.style, terminal)
-
-  // Keeping one role's hue shouldn't cost another the very style that it asked for.
-  var reserved = rivals.filter(rival => usable.has(rival)).map(rival => usable[rival])
-  if not reserved.is_empty()
-      and not passes_over_nearer(nearest.alone(), role.style.alone(), terminal) {
-    reserved.clear()
-  }
-
+  reserved = reservations.closed_to(role, nearest, rivals, terminal)
   Request { role, nearest, rivals, reserved, must_stand_out }
 }
 

@@ -1,6 +1,6 @@
 // Finds the nearest style that a terminal supports.
-import ./abilities { Color, Layer, Terminal }
-import ./color_choice { best_background, best_text_colors, legible_colors }
+import ./abilities { Color, Terminal }
+import ./color_choice { best_background, best_text_colors }
 import ./emphasis { nearest_emphasis, undimmed }
 import ./faithful { is_faithful }
 import ./style { Look, Style }
@@ -37,28 +37,6 @@ pub fn nearest_style(wanted: Style, terminal: Terminal) -> Style {
 
   colorless = Style { ..style, foreground: none, background: none }
   if colorless.alone().is_legible(terminal) { colorless } else { undimmed(colorless, wanted) }
-}
-
-// Whether a nearer color was passed over, for the sake of a hue or of lightness.
-pub fn passes_over_nearer(given: Look, wanted: Look, terminal: Terminal) -> Bool {
-  if (given.foreground, given.background) == (wanted.foreground, wanted.background) { return false }
-
-  backgrounds = terminal.candidates_for(wanted.background)
-  foregrounds = legible_colors(Look { ..given, foreground: wanted.foreground }, terminal)
-  has_nearer(backgrounds, given.background, wanted.background, :background, terminal)
-    or has_nearer(foregrounds, given.foreground, wanted.foreground, :foreground, terminal)
-}
-
-fn has_nearer(
-  colors: [Color],
-  given: Color,
-  wanted: Color,
-  layer: Layer,
-  terminal: Terminal,
-) -> Bool {
-  target = terminal.shade(wanted, layer)
-  limit = terminal.shade(given, layer).squared_distance(target)
-  colors.any(color => terminal.shade(color, layer).squared_distance(target) < limit)
 }
 
 // Unless both colors can be kept, the background gets its best substitute, and the text the best
