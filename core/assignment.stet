@@ -46,41 +46,17 @@ pub fn assign(theme: Theme, terminal: Terminal) -> Assignment {
     }
   }
 
-  var offered = offered_markers(theme, terminal)
   reservations = Reservations.of(theme, terminal)
   requests = theme.roles.map(role => Request.new(role, theme, reservations, terminal))
-  var styles = choose_styles(requests, offered, terminal)
-  spec chosen = styles
-
-  var marked = Set<Text>()
-  for request in requests {
-    invariant every name in marked { theme.is_distinct(name) }
-
-    if request.blends_in(styles[request.role.name], terminal) { marked.add(request.role.name) }
-  }
+  var markers = all_markers(theme, terminal)
+  var styles = choose_styles(requests, markers, terminal)
 
   surroundings = Surroundings.of(styles, terminal)
-  for pair in theme.distinct_pairs() {
-    invariant all_usable(styles, terminal) and all_allowed(styles, surroundings, terminal)
-    invariant every name in marked { theme.is_distinct(name) }
-    invariant every name: Text { styles.has(name) == chosen.has(name) }
-    invariant every name: Text {
-      theme.is_distinct(name) or styles.get(name) == chosen.get(name)
-    }
+  alike = pin_differences(edit styles, theme, surroundings, terminal)
 
-    (first, second) =
-      pin_difference(styles[pair.first], styles[pair.second], surroundings, terminal)
-    styles[pair.first] = first
-    styles[pair.second] = second
-    if not always_differ(first, second, surroundings, terminal)
-        and markers_differ(pair.first, pair.second, offered) {
-      marked.add(pair.first)
-      marked.add(pair.second)
-    }
-  }
-
-  offered.retain((name, _) => marked.has(name))
-  Assignment { styles, markers: offered, surroundings }
+  marked = roles_to_mark(requests, alike, styles, markers, terminal)
+  markers.retain((name, _) => marked.has(name))
+  Assignment { styles, markers, surroundings }
 }
 
 // Whether the two roles look different wherever they're used.
@@ -116,29 +92,30 @@ pub spec fn all_allowed(
     and every _, style in styles { around.allow(style.alone(), terminal) }
 }
 
-fn offered_markers(theme: Theme, terminal: Terminal) -> Map<Text, Brackets> {
+// Each role's marker, whether or not it will be needed.
+fn all_markers(theme: Theme, terminal: Terminal) -> Map<Text, Brackets> {
   proved require theme.has_unique_names()
 
   claim every role in theme.roles {
     result.get(role.name) == role.marker.brackets(role.name, terminal.ascii_only)
   }
 
-  var offered = Map<Text, Brackets>()
+  var markers = Map<Text, Brackets>()
   for at, role in theme.roles {
-    invariant every later in theme.roles[at..] { not offered.has(later.name) }
+    invariant every later in theme.roles[at..] { not markers.has(later.name) }
 
     if role.marker.brackets(role.name, terminal.ascii_only) is some(brackets) {
-      offered[role.name] = brackets
+      markers[role.name] = brackets
     }
   }
 
-  offered
+  markers
 }
 
 // A role with no marker has nothing else to fall back on, so those choose first.
 fn choose_styles(
   requests: [Request],
-  offered: Map<Text, Brackets>,
+  markers: Map<Text, Brackets>,
   terminal: Terminal,
 ) -> Map<Text, Style> {
   proved require every request in requests { is_usable(request.nearest, terminal) }
@@ -150,8 +127,8 @@ fn choose_styles(
   }
 
   var styles = Map<Text, Style>()
-  place(edit styles, requests.filter(request => request.role.marker == :off), offered, terminal)
-  place(edit styles, requests.filter(request => request.role.marker != :off), offered, terminal)
+  place(edit styles, requests.filter(request => request.role.marker == :off), markers, terminal)
+  place(edit styles, requests.filter(request => request.role.marker != :off), markers, terminal)
   styles
 }
 
@@ -168,7 +145,7 @@ spec fn Request.may_get(self, name: Str, style: Style) -> Bool {
 fn place(
   edit styles: Map<Text, Style>,
   requests: [Request],
-  offered: Map<Text, Brackets>,
+  markers: Map<Text, Brackets>,
   terminal: Terminal,
 ) {
   proved require every request in requests { is_usable(request.nearest, terminal) }
@@ -196,7 +173,7 @@ fn place(
     }
 
     if not styles.has(request.role.name) {
-      styles[request.role.name] = request.fall_back(styles, offered, terminal)
+      styles[request.role.name] = request.fall_back(styles, markers, terminal)
     }
   }
 }
@@ -231,7 +208,7 @@ fn catches_the_eye(look: Look, terminal: Terminal) -> Bool {
 fn Request.fall_back(
   self,
   styles: Map<Text, Style>,
-  offered: Map<Text, Brackets>,
+  markers: Map<Text, Brackets>,
   terminal: Terminal,
 ) -> Style {
   proved require is_usable(@nearest, terminal)
@@ -239,7 +216,7 @@ fn Request.fall_back(
   claim is_usable(result, terminal)
 
   // As a last resort, it shares a style with rivals that markers can tell it from.
-  unmarkable = @rivals.filter(rival => not markers_differ(@role.name, rival, offered))
+  unmarkable = @rivals.filter(rival => not markers_differ(@role.name, rival, markers))
   candidates = alternatives(@role.style, terminal)
   candidates.first_where(style => @is_met_by(style, styles, terminal))
     else candidates.first_where(style => is_free(style, unmarkable, styles, terminal))
@@ -263,4 +240,71 @@ fn is_free(style: Style, rivals: [Text], styles: Map<Text, Style>, terminal: Ter
 // Whether the role would pass for ordinary text when it shouldn't.
 fn Request.blends_in(self, style: Style, terminal: Terminal) -> Bool {
   @must_stand_out and not look_different(style.alone(), Look {}, terminal)
+}
+
+// Stops distinct roles from inheriting what tells them apart. Returns the pairs that may look alike
+// even so.
+fn pin_differences(
+  edit styles: Map<Text, Style>,
+  theme: Theme,
+  surroundings: Surroundings,
+  terminal: Terminal,
+) -> List<RolePair> {
+  proved require all_usable(styles, terminal) and all_allowed(styles, surroundings, terminal)
+
+  claim all_usable(styles, terminal) and all_allowed(styles, surroundings, terminal)
+  claim every name: Text { styles.has(name) == (old styles).has(name) }
+  claim every name: Text {
+    theme.is_distinct(name) or styles.get(name) == (old styles).get(name)
+  }
+
+  claim every pair in result {
+    theme.is_distinct(pair.first) and theme.is_distinct(pair.second)
+  }
+
+  var alike = List<RolePair>()
+  for pair in take theme.distinct_pairs() {
+    invariant all_usable(styles, terminal) and all_allowed(styles, surroundings, terminal)
+    invariant every name: Text { styles.has(name) == (old styles).has(name) }
+    invariant every name: Text {
+      theme.is_distinct(name) or styles.get(name) == (old styles).get(name)
+    }
+
+    (first, second) =
+      pin_difference(styles[pair.first], styles[pair.second], surroundings, terminal)
+    styles[pair.first] = first
+    styles[pair.second] = second
+    if not always_differ(first, second, surroundings, terminal) { alike.push(pair) }
+  }
+
+  alike
+}
+
+// A role needs its marker if it would pass for ordinary text, or if it may look like a rival that
+// their markers can tell it from.
+fn roles_to_mark(
+  requests: [Request],
+  alike: [RolePair],
+  styles: Map<Text, Style>,
+  markers: Map<Text, Brackets>,
+  terminal: Terminal,
+) -> Set<Text> {
+  claim every name in result {
+    (any request in requests { request.role.name == name and request.must_stand_out })
+      or any pair in alike { pair.first == name or pair.second == name }
+  }
+
+  var marked = Set<Text>()
+  for request in requests {
+    if request.blends_in(styles[request.role.name], terminal) { marked.add(request.role.name) }
+  }
+
+  for pair in alike {
+    if markers_differ(pair.first, pair.second, markers) {
+      marked.add(pair.first)
+      marked.add(pair.second)
+    }
+  }
+
+  marked
 }
