@@ -4,7 +4,7 @@ import ./address { Address, Addresses, encoded }
 import ./assignment { Assignment, all_usable }
 import ./commands { link_text }
 import ./marker { Brackets }
-import ./piece { Content, Piece, all_suit, filled, is_unbroken, read_as }
+import ./piece { Content, Piece, all_suit, can_show, filled, is_unbroken, read_as }
 import ./safe_text { made_safe, never_shrinks, printable_ascii_is_safe }
 import ./screen { Cell, painted, text_of }
 import ./span { Breaks, Span, after_label, are_known, cells_of, is_known, span_cells }
@@ -23,9 +23,7 @@ type Label { url: Str, address: Address, first_piece: Size, start: ProofOnly<Pos
 // How many cells come before a label. The code only counts pieces, and the claims only see cells.
 spec data Position { cells: Int }
 
-spec fn Frame.suits(self, terminal: Terminal) -> Bool {
-  @look.is_supported(terminal) and @look.is_legible(terminal) and (@link is none or terminal.links)
-}
+spec fn Frame.suits(self, terminal: Terminal) -> Bool { can_show(@look, @link, terminal) }
 
 // The cells once the frame has been closed, if these were there before.
 spec fn Frame.closed(self, cells: [Cell], terminal: Terminal) -> [Cell] {

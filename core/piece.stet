@@ -29,9 +29,12 @@ pub fn Piece.text(self) -> Str {
   }
 }
 
-pub spec fn Piece.suits(self, terminal: Terminal) -> Bool {
-  @look.is_supported(terminal) and @look.is_legible(terminal) and (@link is none or terminal.links)
+// Whether the terminal can show text in this look and link, and a reader can read it.
+pub spec fn can_show(look: Look, link: Address?, terminal: Terminal) -> Bool {
+  look.is_supported(terminal) and look.is_legible(terminal) and (link is none or terminal.links)
 }
+
+pub spec fn Piece.suits(self, terminal: Terminal) -> Bool { can_show(@look, @link, terminal) }
 
 pub spec fn Piece.cells(self, terminal: Terminal) -> [Cell] {
   if @content is :line_break {

@@ -7,7 +7,6 @@ import ./grid { Alignment, lay_out_table }
 import ./layout { lay_out }
 import ./line { Line, TooNarrow, is_printable }
 import ./piece { filled, write }
-import ./safe_text { is_control }
 import ./screen { Screen }
 import ./shortening { is_cut_short, shorten }
 import ./span { Breaks, Span, are_known, are_legible, cells_of, nothing_vanishes }
@@ -114,10 +113,7 @@ pub fn Sheet.render(self, spans: [Span]) -> Text fails RoleError {
     are_legible(Screen {}.receive(result, @terminal).cells, @terminal)
   }
 
-  // The screen reads bytes, so it doesn't know the control characters outside ASCII.
-  claim if succeeds {
-    every c in result.chars { c is '\n' | '\u{1b}' or not is_control(c) }
-  }
+  claim if succeeds { is_harmless(result) }
 
   proof nothing_vanishes(spans, Look {}, [], :kept, @assignment, @terminal)
   write(lay_out(spans, :kept, @assignment, @terminal), @terminal)
