@@ -1,6 +1,6 @@
 // Chooses each role's style, and whether it needs its marker, for a terminal.
 import ./abilities { Terminal }
-import ./distinction { always_differ, look_different, pin_difference }
+import ./distinction { always_differ, look_different, may_look, pin_difference }
 import ./fallback { alternatives }
 import ./marker { Brackets, markers_differ }
 import ./reservation { Reservations }
@@ -8,6 +8,8 @@ import ./style { Look, Style }
 import ./substitute { is_usable, nearest_style }
 import ./surroundings { Surroundings }
 import ./theme { Role, RolePair, Theme }
+
+part proofs/distinct_roles
 
 pub data Assignment {
   styles: Map<Text, Style>,
@@ -59,7 +61,7 @@ pub fn assign(theme: Theme, terminal: Terminal) -> Assignment {
   Assignment { styles, markers, surroundings }
 }
 
-// Whether the two roles look different wherever they're used.
+// Whether the two roles look different wherever they're used, as `differ_when_nested` proves.
 pub fn Assignment.keeps_apart(self, pair: RolePair, terminal: Terminal) -> Bool {
   first = @styles.get(pair.first) else return false
   second = @styles.get(pair.second) else return false

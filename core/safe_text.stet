@@ -1,5 +1,7 @@
 // Text that a terminal can only display, and never obey.
 
+part proofs/safe_text
+
 // Its field is private, so `SafeText.of` is the only way for text to reach the output.
 pub type SafeText { pub readonly text: Text }
   claim every c in @text.chars { not is_control(c) }
@@ -75,22 +77,4 @@ pub fn escape(c: Char) -> Text {
     _ if Int(c) <= 0x7f => "\\x{Int(c).hex(2)}"
     else => "\\u\{{Int(c).hex(4)}}"
   }
-}
-
-pub proof fn printable_ascii_is_safe(text: Str, ascii_only: Bool) {
-  require every byte in text.bytes { ' ' <= byte <= '~' }
-
-  claim made_safe(text, ascii_only) == text
-}
-
-pub proof fn splits(text: Str, front: Str, back: Str, ascii_only: Bool) {
-  require text.bytes == front.bytes + back.bytes
-
-  claim made_safe(text, ascii_only) == made_safe(front, ascii_only) + made_safe(back, ascii_only)
-}
-
-pub proof fn never_shrinks(text: Str, ascii_only: Bool) {
-  claim made_safe(text, ascii_only).size >= text.size
-
-  if text.bytes.decode_char(0) is some((c, size)) { never_shrinks(text[size..], ascii_only) }
 }

@@ -1,6 +1,8 @@
 // Colors as a reader perceives them.
 import colors
 
+part proofs/shade
+
 // A color written as 0xRRGGBB.
 pub type Rgb = u32 where it <= 0xffffff
 
@@ -161,9 +163,5 @@ pub fn ShadeRange.differs_from(self, other: ShadeRange) -> Bool {
 
 // The space between two intervals, given how far each lies above the other.
 fn gap(above: Int, below: Int) -> Int { max(0, max(above, below)) }
-
-proof fn squares_grow(small: Int, large: Int) {
-  claim if 0 <= small and (small <= large or small <= -large) { small * small <= large * large }
-}
 
 fn square(n: Int) -> Int { n * n }

@@ -6,6 +6,8 @@ import ./safe_text { made_safe }
 import ./screen { Cell, painted, text_of }
 import ./style { Look }
 
+part proofs/span
+
 pub type Span =
   // Any text at all. Its control characters are spelled out, including tabs and line feeds.
   | text(Text)
@@ -88,38 +90,4 @@ pub spec fn is_known(span: Span, assignment: Assignment) -> Bool {
 // Whether each cell can be read. A line break has nothing to read.
 pub spec fn are_legible(cells: [Cell], terminal: Terminal) -> Bool {
   every cell in cells { cell.byte == '\n' or cell.look.is_legible(terminal) }
-}
-
-pub proof fn nothing_vanishes(
-  spans: [Span],
-  look: Look,
-  link: [u8],
-  breaks: Breaks,
-  assignment: Assignment,
-  terminal: Terminal,
-) {
-  require all_usable(assignment.styles, terminal) and look.is_legible(terminal)
-
-  claim are_legible(cells_of(spans, look, link, breaks, assignment, terminal), terminal)
-
-  if spans.first() is some(span) {
-    nothing_vanishes(spans[1..], look, link, breaks, assignment, terminal)
-    if span is :role(name, content) {
-      nothing_vanishes(
-        content,
-        assignment.look_in(name, look, terminal),
-        link,
-        breaks,
-        assignment,
-        terminal,
-      )
-    }
-
-    if span is :link(url, content) {
-      nothing_vanishes(content, look, link, breaks, assignment, terminal)
-      nothing_vanishes(content, look, encoded(url), breaks, assignment, terminal)
-    }
-
-    prove are_legible(span_cells(span, look, link, breaks, assignment, terminal), terminal)
-  }
 }

@@ -1,10 +1,6 @@
-// A law that spans several of the package's functions. This file is only here for its proof.
-import ./abilities { Terminal }
-import ./assignment { Assignment, all_allowed, all_usable }
-import ./distinction { look_different, may_look }
-import ./marker { markers_differ }
-import ./style { Look }
-import ./theme { RolePair }
+// The law behind rule 3 in NOTES.md: two roles that are kept apart differ however they're nested.
+// `Sheet.new` claims that each distinct pair is kept apart, and this says what that's worth.
+part of assignment
 
 // The look of text that's nested in these roles, outermost first.
 spec fn look_within(roles: [Text], assignment: Assignment, terminal: Terminal) -> Look {
