@@ -1,7 +1,18 @@
 # termstyle
-Renders nested colors, emphasis and links for a terminal that you describe, from true color down to a pipe. You write output in named roles and give each a style. A role gets the nearest style that the terminal has, and roles that mean different things are kept looking different, with bold, underline or text markers if need be. It can also wrap that output to a width, line it up in tables, or shorten it to one line.
+termstyle is a Stet package for command-line programs whose output has to read well on any terminal, from one with millions of colors down to a pipe. You write your output in named roles, such as warning or path, give each role a style, and describe the terminal. The package returns the text to print, with its nested colors, emphasis and links.
 
-Add it with `stet add PATH/TO/THIS/FOLDER local/termstyle`, and then:
+Each role gets the nearest style that the terminal has. Roles that mean different things are kept looking different, with bold, underline or text markers if need be. The package can also wrap that output to a width, line it up in tables, or shorten it to one line.
+
+## Your first program
+Start in the folder that holds this one, which these steps take to be named termstyle. Create a program beside it, and add the package to that program:
+
+```sh
+stet new hello tool empty
+cd hello
+stet add ../termstyle local/termstyle
+```
+
+Replace all of src/main.stet with this:
 
 ```stet
 import terminal
@@ -26,11 +37,13 @@ fn main() {
 }
 ```
 
-On a color terminal, that's an amber warning with a cyan path. In a pipe it's:
+Then run `stet run`. On a color terminal, it prints an amber warning with a cyan path. In a pipe, as with `stet run | cat`, it prints this:
 
     [warning: skipped 'a\tb.txt'], see the help <https://example.com/help>
 
-demo/main.stet prints one report for six kinds of terminal: as it is, wrapped, shortened, and with a table. Build it with `stet build demo/main.stet -o tmp/demo`, and run `tmp/demo`.
+`Terminal.of` takes std's palette at its word, so this example sends colors when `TERM` is vt52, vt100 or xterm-mono, though those terminals have none.
+
+For a larger example, demo/main.stet prints one report for six kinds of terminal: as it is, wrapped, shortened, and with a table. In this package's folder, build it with `stet build demo/main.stet -o tmp/demo`, and run `tmp/demo`.
 
 ## The pieces
 | Name | What it is |
@@ -51,10 +64,8 @@ demo/main.stet prints one report for six kinds of terminal: as it is, wrapped, s
 
 The package does no input or output. It assumes xterm's colors, light on black, unless you set the terminal's `foreground`, `background` and `named_colors`. Do set them for a light terminal, or black text will be turned gray to keep it legible.
 
-`Terminal.of` takes std's palette at its word, so the first example sends colors when `TERM` is vt52, vt100 or xterm-mono, though those terminals have none.
-
 ## Fitting to a width
-Markers, escapes and addresses take different room on different terminals, so let the sheet do the counting:
+Markers, escapes and addresses take different room on different terminals, so let the sheet do the counting. To try it, add these lines to the end of `main`:
 
 ```stet
 skipped: Span =
@@ -69,7 +80,7 @@ rows: List<List<List<Span>>> = [
 for line in sheet.table(rows, 28, [:left, :right]) { Console.print(line) }
 ```
 
-In a pipe, that prints:
+In a pipe, they print:
 
     [warning: skipped 'my']
     [warning: 'notes.txt']
@@ -85,7 +96,7 @@ In a pipe, that prints:
 - **A character** is what a reader sees as one, such as a letter with its accents, a flag, a joined emoji or an escape like `\x1b`. East Asian wide characters and emoji take two columns. A sign that goes before a number, such as the Arabic end of verse, takes one, and is joined to what follows it.
 - **Characters aren't joined across separate pieces of text.** If you split one between two `:text` spans, each part is measured alone and a line may end between them, though a terminal may draw them as one, in another width. The same goes for an accent after an escape: it's measured alone, as a character of no width, though a terminal may draw it on the escape's last letter or digit. If that makes a keycap, it takes a column more than was counted.
 
-A status or progress line has to stay on one row, so shorten it instead:
+A status or progress line has to stay on one row, so shorten it instead. This line goes after those:
 
 ```stet
 for width in [39, 30, 22] { Console.print(sheet.shorten([skipped], width)) }
@@ -131,11 +142,24 @@ The rule has limits:
 This holds under nesting too. If a warning differs from an error only by not being bold, it won't inherit bold from a heading. The same goes for dim, or a background, that could fade it into its rival. Text has the look of its innermost role, though, so a bold `strong` inside that warning does look like an error, unless you mark `strong` as distinct from `error`.
 
 ## What's proved, and what's tested
+These are the main guarantees. Each is proved of `render`, for every theme, terminal and document:
+- **Your terminal is only sent what it declared,** and ends in its default style with no link open.
+- **Text from outside can't control your terminal.** Its control characters are shown as escapes.
+- **The screen shows your whole document,** in order, with each piece in its role's look.
+- **Two roles that you marked as distinct differ in style or markers,** whatever each is nested in, or you're told of the collision.
+- **Text never vanishes into its background,** by the measure below, so long as the terminal's own default colors can be read.
+
+The first two and the last are also proved of each line from wrapping, tables and shortening. That those lines fit your width and lose nothing is partly proved and partly tested. That a substitute is the nearest one is only tested.
+
+To check all of this yourself, run `stet prove --thorough` and then `stet test --thorough` in this package's folder. The rest of this page is the fine print.
+
+### What the proofs assume
 The proofs about `render` are about the bytes that it returns, as a strict terminal reads them. That terminal is written out in core/screen.stet, and what a document should show is in core/span.stet. That real terminals behave like it isn't proved. The proofs cover the calls that return, and don't rule out a panic.
 
 Distances between colors are in Oklab, with its lightness corrected for screens by the "toe" that its author gives. Black to white is 1. Two colors are alike if they're under 0.07 apart, and text is legible if it's at least 0.15 from its background.
 
-Proved, for every theme, terminal and document:
+### Proved of themes and rendering
+These hold for every theme, terminal and document:
 - Output uses no color, emphasis or link that the terminal didn't declare, is never both bold and dim, and is all ASCII under `ascii_only`.
 - It ends in the default style, with no link open and no sequence unfinished.
 - The screen shows exactly the document's text, markers and addresses, in order, each in the look and link of the spans around it. A role inherits what its fitted style leaves out, though it may give up colors or dim if together they'd hide its text.
@@ -145,10 +169,10 @@ Proved, for every theme, terminal and document:
 - A role that isn't in a `distinct` group has no marker, and keeps its style if the terminal has it and it's legible. On a terminal with bold, it has to be legible in bold too. Wherever it's nested, it has the weight that it asked for or else the normal one, and no emphasis that it turned off. No role gets a marker but its own.
 - If such a role's colors are replaced, each keeps its hue where a substitute of that hue is legible. On a background of its own, its text is a third lighter or darker where a legible substitute of its hue, or a gray, is that far off, and only that can make it give up its hue for gray. This says nothing of a role that's left with no colors at all.
 - Two distinct roles are either reported as a collision, or differ however they're nested. They differ in emphasis, by 0.07 in their text's color or background, or in their markers. That holds whether or not bold brightens, and takes dim to keep three fifths of a color. It's only about text whose innermost role is one of the two.
-- Markers that keep two roles apart differ right next to the content, whatever is written around them. They're compared as characters, so a Latin and a Cyrillic a differ. They needn't show where a role ends: `'a'b'c'` may be two quoted pieces, or one inside another. Text can also imitate a marker.
+- Markers that keep two roles apart differ right next to the content, whatever is written around them. They're compared as characters, so a Latin and a Cyrillic a differ. They needn't show where a role ends: `'a'b'c'` may be two quoted pieces, or one inside another. Text can also imitate a marker, so in a pipe a file name can pass for another role.
 - `new_lossy` fails only for a malformed theme, `new` only for that or a collision, and `render` only for a role that the theme lacks.
 
-Proved of measuring, wrapping, tables and shortening:
+### Proved of measuring, wrapping, tables and shortening
 - Each line, printed alone, uses only what the terminal declared, and ends in the default style with no link open. It has no line feed, no control character but the package's own sequences, no sequence that changes nothing, and no text that's too near its background.
 - A shortened line shows the whole document, with a space for each line break, or else the document's start and then an ellipsis. The start keeps its looks and links, and the ellipsis has those of what came next. That the rest is then left out, with only closing markers after the ellipsis, is only tested.
 - All four fail with a `RoleError` exactly when the document uses a role that the theme lacks, whatever the width.
@@ -158,7 +182,8 @@ The rules about width are proved only of the steps that choose the lines, by the
 - A document that fits isn't shortened, and a line that fits isn't wrapped.
 - The places chosen for wrapping put every character on one line, in order, except for spaces after a line's end. Splitting a document into characters, and making lines from those places, are only tested.
 
-Only tested:
+### Only tested
+Tests check each of these, but no proof covers them:
 - How a color becomes a point in Oklab, which hue it has, and how bold and dim change it. The proofs take those as given, and the tests compare them with a second version in tests/helpers/eye.tests.
 - That a substitute is the nearest color of its hue, or the nearest emphasis, and that a role only loses its background if no text can be read on it.
 - That a distinct role stays as near to its own style as it can, and keeps to the rules on hue and lightness.

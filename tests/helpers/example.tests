@@ -1,4 +1,5 @@
-// README.md's theme, which the tests of measuring, wrapping, tables and shortening share.
+// README.md's theme, which its examples and those of measuring, wrapping, tables and shortening
+// share.
 import termstyle { Role, Sheet, Span, Style, Terminal, Theme }
 
 const theme = Theme {
