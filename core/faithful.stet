@@ -18,18 +18,13 @@ pub spec fn is_faithful_text(given: Look, wanted: Color, terminal: Terminal) -> 
   every foreground: Color {
     other = Look { ..given, foreground }
     if terminal.offers(foreground) and other.is_legible(terminal) {
-      merit(given, wanted, terminal).score >= merit(other, wanted, terminal).score
+      Int(merit(given, wanted, terminal)) >= Int(merit(other, wanted, terminal))
     }
   }
 }
 
-// A higher score is better. Far text is a third lighter or darker than a background of its own.
-table Merit    | score: Int {
-  far_with_hue | 3
-  far_and_gray | 2
-  only_hue     | 1
-  neither      | 0
-}
+// From worst to best. Far text is a third lighter or darker than a background of its own.
+spec type Merit = neither | only_hue | far_and_gray | far_with_hue
 
 // How well the look's text stands in for the wanted color.
 spec fn merit(look: Look, wanted: Color, terminal: Terminal) -> Merit {
