@@ -215,8 +215,10 @@ fn close(edit pieces: List<Piece>, take frame: Frame, terminal: Terminal) {
     :nothing => {}
     :marker(brackets) => frame.show(:close(brackets), edit pieces)
     :link(label) => {
-      // Neither the address nor its brackets need escapes.
+      // The address needs no escapes.
       proof printable_ascii_is_safe(label.address.text(), terminal.ascii_only)
+
+      // Nor do its brackets.
       proof printable_ascii_is_safe(" <", terminal.ascii_only)
       proof printable_ascii_is_safe(">", terminal.ascii_only)
       prove filled(pieces, terminal)

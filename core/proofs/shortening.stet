@@ -52,6 +52,5 @@ proof fn ending_takes_its_place(
   )
 
   goes_on(flow, character, terminal)
-  prove filled(shown, terminal) == cells_before(flow, character, terminal) + last.cells(terminal)
   prove filled(line, terminal) == filled(shown, terminal) + filled(line[shown.size..], terminal)
 }
